@@ -8,6 +8,12 @@ pub type Microns = Int where -100_000 <= it <= 100_000
 pub data Point { x: Microns, y: Microns }
 pub Point is Ordered
 
+pub fn Point.nearest(x: F64, y: F64) -> Point { Point { x: rounded(x), y: rounded(y) } }
+
+fn rounded(microns: F64) -> Microns {
+  microns.round().to_int(-100_000, 100_000) else panic("a point is far off the wing")
+}
+
 pub data Edge { from: Point, to: Point }
 pub Edge is Ordered
 
@@ -49,3 +55,8 @@ pub fn crossing(edge: Edge, point: Point) -> Int {
 // How many times a loop winds clockwise round the point: 1 inside a plain shape, and 0 outside it.
 // A point on the line between two shapes counts as inside just one of them.
 pub fn winding(sides: [Edge], point: Point) -> Int { sides.sum(side => crossing(side, point)) }
+
+// Twice the area inside a clockwise loop.
+pub fn double_area(sides: [Edge]) -> Int {
+  sides.sum(side => turn(side.from, side.to, Point { x: 0, y: 0 }))
+}
