@@ -17,7 +17,14 @@ pub data Panel { region: Region, front: List<Point>, back: List<Point> }
 
 pub fn Panel.corners(self) -> List<Point> { @front + @back.reversed() }
 
-pub data Frame { outline: List<Point>, veins: List<List<Point>>, panels: List<Panel>, length: Int }
+// `margin` is the trailing half of the outline, from root to tip.
+pub data Frame {
+  outline: List<Point>,
+  margin: List<Point>,
+  veins: List<List<Point>>,
+  panels: List<Panel>,
+  length: Int,
+}
 
 // Every line has its corners at the same stations along the wing, so lines that meet do so exactly.
 const tip_station = 80
@@ -34,7 +41,7 @@ fn main_veins(genome: Genome) -> List<Vein> {
   fork = 17 + 4 * genome.level(:fork)
   fan = genome.level(:fork)
   [
-    Vein { region: :leading, gap: 0.062, landing: 78 },
+    Vein { region: :leading, gap: 0.062, landing: 79 },
     Vein { region: :leading, gap: 0.05, landing: 74 },
     Vein { region: :tip, gap: 0.03, landing: 56 + 2 * fan, fork },
     Vein { region: :outer, gap: 0.04, landing: 53 + 2 * fan },
@@ -52,7 +59,10 @@ pub fn Frame.new(genome: Genome) -> Frame {
   margin = place(trailing, genome)
 
   var veins = List<List<Point>>(), panels = List<Panel>()
-  var course = copy leading, front = place(leading, genome)
+  var front = place(leading, genome)
+
+  // The veins droop less than the leading edge does, or the first would pinch a sliver off the tip.
+  var course = List.filled_by(tip_station + 1, station => 0.6 * tip_depth * along(station).powi(11))
   for vein in main_veins(genome) {
     next = course_behind(course, vein, trailing[vein.landing], genome)
     back = place(forked(next, course, vein), genome)
@@ -64,7 +74,7 @@ pub fn Frame.new(genome: Genome) -> Frame {
 
   panels.push(panel_between(:heel, front, margin[..1], margin))
   outline = place(leading, genome) + margin.reversed()
-  Frame { outline, veins, panels, length: margin[tip_station].x }
+  Frame { outline, margin, veins, panels, length: margin[tip_station].x }
 }
 
 // How far along the wing a station is, from 0 to 1. They crowd toward the tip, where it curves
@@ -117,7 +127,7 @@ fn place(line: Line, genome: Genome) -> List<Point> {
   length = expressed(genome, :length, 42.0, 52.0) * microns_per_mm
   breadth = expressed(genome, :breadth, 13.0, 17.0) * microns_per_mm
   List.filled_by(line.size, station => {
-    depth = mix(line[station], 0.16, 0.36 * (-along(station) / 0.09).exp())
+    depth = mix(line[station], 0.16, 0.44 * (-along(station) / 0.09).exp())
     Point.nearest(along(station) * length, depth * breadth)
   })
 }

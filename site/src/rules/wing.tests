@@ -1,0 +1,61 @@
+import ./genes { wild_genome }
+import ./geometry { double_area }
+import ./samples { genome_of, middling, middling_but, origin_of }
+import ./traits { Youth }
+
+// Counts the holes in the net of veins by Euler's formula, without looking at the list's size.
+fn holes(wing: Wing) -> Int {
+  sides = wing.mesh.cells.flat_map(cell => cell.sides)
+  veins = Set.of(sides.map(side => min(side, side.flipped())))
+  veins.size - Set.of(sides.map(side => side.from)).size + 1
+}
+
+fn expect_whole(wing: Wing) {
+  expect wing.cell_count() == holes(wing)
+  expect wing.mesh.cells.sum(cell => double_area(cell.sides)) == double_area(wing.mesh.outline)
+  expect Region.all.all(region => wing.count_in(region) >= 3)
+}
+
+test "any wing's cells fill its area exactly, and are as many as it says" (
+  youth: Youth,
+  seed: Int,
+) {
+  set_time_limit(120s)
+  var rng = random.new(seed)
+  expect_whole(grow(origin_of(wild_genome(edit rng), youth, seed)))
+}
+
+test "the most extreme genes grow whole wings in the most extreme water" {
+  set_time_limit(120s)
+  genome = genome_of(List.filled_by(8, _ => each(0, 4)))
+  youth = Youth { food: genome.level(:cells), warmth: each(0, 4) }
+  expect_whole(grow(origin_of(genome, youth)))
+}
+
+test "nine meshes in ten are sound at the first try" {
+  set_time_limit(120s)
+  var rng = random.new(7), refused = 0
+  for _ in 0..200 {
+    origin = origin_of(wild_genome(edit rng), Youth { food: rng.below(5), warmth: rng.below(5) })
+    if try_growing(Frame(origin.genome), Habit(origin), edit rng) is none { refused += 1 }
+  }
+
+  expect refused <= 20
+}
+
+test "twins share a frame, but each grows its own mesh" {
+  (one, other) = (grow(origin_of(middling(), seed: 1)), grow(origin_of(middling(), seed: 2)))
+  expect one.frame == other.frame and one.mesh != other.mesh
+  expect one == grow(origin_of(middling(), seed: 1))
+}
+
+test "each step of food, and of the genes for spacing, packs in more cells" {
+  step = each(0..4)
+  gene = each(genes.Gene.cells, genes.Gene.rim)
+  expect count(middling(), step) < count(middling(), step + 1)
+  expect count(middling_but(gene, step), 2) < count(middling_but(gene, step + 1), 2)
+}
+
+fn count(genome: genes.Genome, food: Int) -> Int {
+  grow(origin_of(genome, Youth { food })).cell_count()
+}
