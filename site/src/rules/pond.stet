@@ -1,0 +1,150 @@
+// One game: a fossil, and the dragonflies that are being bred toward it.
+import json { Json }
+import random { Rng }
+import ./dragonfly { Dragonfly, Sex, brood_size, emerge }
+import ./drawer { Drawer }
+import ./genes { Genome, cross, draw_from, wild_genome }
+import ./likeness { Score, revival }
+import ./traits { Origin, Youth }
+import ./wing { grow }
+
+pub const most_kept = 8
+
+// A line of the logbook. The parents are given by their ids.
+pub data Season { mother: Size, father: Size, water: Youth, best: Score }
+pub Season is Json
+
+pub type Pond {
+  pub readonly slate: Int,
+  pub readonly fossil: Origin,
+  pub readonly founders: List<Dragonfly>,
+  pub readonly brood: List<Dragonfly> = [],
+  pub readonly kept: List<Dragonfly> = [],
+  pub readonly drawer: Drawer,
+  pub readonly mother: Dragonfly? = none,
+  pub readonly father: Dragonfly? = none,
+  pub readonly water: Youth = Youth {},
+  pub readonly seasons: List<Season> = [],
+}
+  // Every fossil is grown from genes that are present in the starting pond.
+  claim @fossil.genome.is_drawn_from(genomes(@founders))
+  // The drawer misses no record.
+  claim every young in @brood { young.likeness <= @drawer.closest().likeness }
+  // The keeper can't lose the fossil, a gene of the starting pond, or a wing from the drawer.
+  claim every method {
+    @fossil == old @fossil
+      and @founders == old @founders
+      and @drawer.attempts.starts_with(old @drawer.attempts)
+  }
+
+pub Pond is Json
+
+fn genomes(dragonflies: [Dragonfly]) -> List<Genome> { dragonflies.map(one => one.origin.genome) }
+
+// A slate's number decides its fossil and its starting pond.
+pub fn Pond.new(slate: Int) -> Pond {
+  var rng = random.new(slate)
+  wild = List.filled_by(brood_size, _ => wild_genome(edit rng))
+  youth = Youth { food: 1 + rng.below(3), warmth: rng.below(5) }
+  fossil = reared(distant_ancestor(wild, edit rng), youth, edit rng)
+  wing = grow(fossil)
+  var founders = List<Dragonfly>()
+  for id, genome in wild {
+    founders.push(emerge(id, reared(genome, Youth {}, edit rng), wing))
+  }
+
+  Pond { slate, fossil, founders, drawer: Drawer(closest(founders)) }
+}
+
+// Of several genomes from the pool, this takes the one that's least like anyone in it, so that
+// there's a long way to breed.
+fn distant_ancestor(pool: [Genome], edit rng: Rng) -> Genome {
+  require pool.size > 0
+  claim result.is_drawn_from(pool)
+
+  var farthest = draw_from(pool, edit rng)
+  for _ in 0..5 {
+    other = draw_from(pool, edit rng)
+    if remoteness(other, pool) > remoteness(farthest, pool) { farthest = other }
+  }
+
+  farthest
+}
+
+fn remoteness(genome: Genome, pool: [Genome]) -> Int {
+  pool.map(other => genome.distance(other)).min() else panic("the pool is empty")
+}
+
+fn reared(genome: Genome, youth: Youth, edit rng: Rng) -> Origin {
+  Origin { genome, youth, seed: rng.below(1_000_000_000) }
+}
+
+pub fn closest(dragonflies: [Dragonfly]) -> Dragonfly {
+  claim every other in dragonflies { other.likeness <= result.likeness }
+
+  dragonflies.max_by(one => one.likeness) else panic("there's nobody to choose from")
+}
+
+// Whoever is found here is alive, and can be a parent.
+pub fn Pond.find(self, id: Int) -> Dragonfly? {
+  parents = Sex.all.filter_map(sex => @parent(sex))
+  everyone = @founders + @kept + @brood + @drawer.attempts + parents
+  try everyone.first_where(one => one.id == id)
+}
+
+pub fn Pond.parent(self, sex: Sex) -> Dragonfly? {
+  if sex == :female { @mother } else { @father }
+}
+
+pub fn Pond.is_kept(self, id: Int) -> Bool { @kept.any(one => one.id == id) }
+
+pub fn Pond.is_revived(self) -> Bool { @drawer.closest().likeness >= revival }
+
+// Makes a dragonfly the mother or the father, or lets it off if it's that already.
+pub fn Pond.toggle_parent(edit self, id: Int) {
+  chosen = @find(id) else return
+  parent = if @parent(chosen.sex()) == chosen { none } else { some(chosen) }
+  if chosen.sex() == :female { @mother = parent } else { @father = parent }
+}
+
+// Keeps a dragonfly beyond its season, or lets it go. Returns false if there's no room for it.
+pub fn Pond.toggle_kept(edit self, id: Int) -> Bool {
+  if @is_kept(id) {
+    @kept.retain(one => one.id != id)
+  } else if @kept.size >= most_kept {
+    return false
+  } else if @find(id) is some(chosen) and chosen.season() > 0 {
+    @kept.push(chosen)
+  }
+
+  true
+}
+
+pub fn Pond.set_water(edit self, water: Youth) { @water = water }
+
+// The chosen pair's young take the place of the last brood.
+pub fn Pond.breed(edit self, seed: Int) {
+  claim if @mother is some(mother) and @father is some(father) {
+    @brood.size == brood_size and every young in @brood {
+      young.origin.genome.is_child_of(mother.origin.genome, father.origin.genome)
+        and young.origin.youth == @water
+    }
+  } else {
+    identical(self, old self)
+  }
+
+  mother = @mother else return
+  father = @father else return
+  fossil = grow(@fossil)
+  first_id = (@seasons.size + 1) * brood_size
+  var rng = random.new(seed), brood = List<Dragonfly>()
+  for place in 0..brood_size {
+    genome = cross(mother.origin.genome, father.origin.genome, edit rng)
+    brood.push(emerge(first_id + place, reared(genome, @water, edit rng), fossil))
+  }
+
+  best = closest(brood)
+  @seasons.push(Season { mother: mother.id, father: father.id, water: @water, best: best.likeness })
+  @drawer.offer(best)
+  @brood = brood
+}

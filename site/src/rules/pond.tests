@@ -1,0 +1,81 @@
+fn paired(slate: Int) -> Pond {
+  var pond = Pond(slate)
+  pond.toggle_parent(0)
+  pond.toggle_parent(1)
+  pond
+}
+
+fn ids(dragonflies: [Dragonfly]) -> List<Int> { dragonflies.map(one => Int(one.id)) }
+
+test "a slate is the same for everyone, and unlike the next" {
+  expect Pond(1) == Pond(1)
+  expect Pond(1).fossil.genome != Pond(2).fossil.genome
+}
+
+test "a second female replaces the first as mother, and choosing her again lets her off" {
+  var pond = paired(1)
+  pond.toggle_parent(4)
+  expect pond.mother?.id == 4 and pond.father?.id == 1
+  pond.toggle_parent(4)
+  pond.breed(1)
+  expect pond.mother is none and pond.seasons.is_empty()
+}
+
+test "a brood flies off after its season, but for those who are kept, paired or in the drawer" {
+  var pond = paired(1)
+  pond.breed(1)
+  expect ids(pond.brood) == [8, 9, 10, 11, 12, 13, 14, 15]
+  others = ids(pond.brood.filter(one => one != pond.drawer.closest()))
+  expect pond.toggle_kept(others[0])
+  pond.toggle_parent(others[1])
+  record = pond.drawer.closest().id
+  pond.breed(2)
+  expect [others[0], others[1], record].all(id => pond.find(id) is not none)
+  expect pond.find(others[2]) is none
+}
+
+test "there's room to keep eight, and letting one go makes room for another" {
+  var pond = paired(1)
+  pond.breed(1)
+  for id in 8..16 { expect pond.toggle_kept(id) }
+  pond.breed(2)
+  expect not pond.toggle_kept(16)
+  expect pond.toggle_kept(9) and pond.toggle_kept(16)
+  expect ids(pond.kept) == [8, 10, 11, 12, 13, 14, 15, 16]
+}
+
+// This keeper has found the fossil's water, and chooses the pair whose traits are nearest its,
+// preferring one that still has all its alleles.
+fn play_season(edit pond: Pond) {
+  (living, goal) = (pond.brood + pond.drawer.attempts + pond.founders, copy pond.fossil.genome)
+  males = living.filter(one => one.sex() == :male)
+  pairs = living.filter(one => one.sex() == :female).flat_map(her => males.map(him => (her, him)))
+  (mother, father) = pairs.min_by(((her, him)) => {
+    (hers, his) = (her.origin.genome, him.origin.genome)
+    hers.distance(goal) + his.distance(goal) + 20 * lost_genes(goal, hers, his)
+  }) else panic("there's no pair")
+
+  if pond.mother != mother { pond.toggle_parent(mother.id) }
+  if pond.father != father { pond.toggle_parent(father.id) }
+  pond.set_water(copy pond.fossil.youth)
+  pond.breed(pond.seasons.size)
+}
+
+// How many of the fossil's alleles neither parent carries.
+fn lost_genes(fossil: Genome, one: Genome, other: Genome) -> Int {
+  genes.Gene.all.count(gene => {
+    wanted = fossil.pair(gene).from_mother
+    not one.pair(gene).has(wanted) and not other.pair(gene).has(wanted)
+  })
+}
+
+fn seasons_to_revive(slate: Int) -> Int {
+  var pond = Pond(slate)
+  while not pond.is_revived() and pond.seasons.size < 50 { play_season(edit pond) }
+  pond.seasons.size
+}
+
+test "a careful keeper brings each wing back, though never at once" {
+  set_time_limit(120s)
+  expect 3 <= seasons_to_revive(each(1..5)) <= 30
+}
