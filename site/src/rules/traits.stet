@@ -1,6 +1,6 @@
 // What genes and a youth underwater add up to.
 import json { Json }
-import ./genes { Genome }
+import ./genes { Gene, Genome }
 
 pub type Step = Int where 0 <= it <= 4
 
@@ -16,18 +16,21 @@ pub fn Youth.food_name(self) -> Str { ["scarce", "lean", "fair", "rich", "teemin
 pub data Origin { genome: Genome, youth: Youth, seed: Int }
 pub Origin is Json
 
-pub type Trait = length | breadth | heel | fork | reach | arch | cells | rim | grain
+// Each trait has a word for too little of it, and one for too much. Only the grain has no gene.
+pub table Trait | gene: Gene? | less: Str  | more: Str   | meaning: Str {
+  length        | :length     | "short"    | "long"      | "From root to tip"
+  breadth       | :breadth    | "narrow"   | "broad"     | "From leading edge to trailing edge"
+  heel          | :heel       | "slim"     | "full"      | "How soon the wing swells from its root"
+  fork          | :fork       | "early"    | "late"      | "Where the outer veins branch off"
+  reach         | :reach      | "steep"    | "swept"     | "Where the inner veins meet the edge"
+  arch          | :arch       | "straight" | "bowed"     | "How much the main veins curve"
+  cells         | :cells      | "coarse"   | "fine"      | "Their spacing. Food makes it finer"
+  rim           | :rim        | "open"     | "crowded"   | "How cells shrink near the trailing edge"
+  grain         | none        | "upright"  | "drawn out" | "Warm water draws cells out lengthwise"
+}
 
+// A step of food is worth half a step of the gene for cells.
 pub fn Origin.strength(self, of: Trait) -> Int {
-  match of {
-    :length => @genome.level(:length)
-    :breadth => @genome.level(:breadth)
-    :heel => @genome.level(:heel)
-    :fork => @genome.level(:fork)
-    :reach => @genome.level(:reach)
-    :arch => @genome.level(:arch)
-    :cells => 2 * @genome.level(:cells) + @youth.food
-    :rim => @genome.level(:rim)
-    :grain => @youth.warmth
-  }
+  gene = of.gene else return @youth.warmth
+  if gene == :cells { 2 * @genome.level(gene) + @youth.food } else { @genome.level(gene) }
 }
