@@ -1,0 +1,20 @@
+// Turns a wing into the text of SVG paths, in micrometres.
+import ../rules/geometry { Edge, Point }
+import ../rules/mesh { Cell }
+import ../rules/wing { Wing }
+
+fn line(points: [Point]) -> Text { "M" + points.map(point => "{point.x},{point.y}").join(" ") }
+
+pub fn ring(sides: [Edge]) -> Text { line(sides.map(side => side.from)) + "Z" }
+
+pub fn of_cells(cells: [Cell]) -> Text { cells.map(cell => ring(cell.sides)).join("") }
+
+pub fn main_veins(wing: Wing) -> Text {
+  ring(wing.mesh.outline) + wing.frame.veins.map(vein => line(vein)).join("")
+}
+
+// The stigma is the dark patch that every dragonfly has on its leading edge, near the tip.
+pub fn stigma(wing: Wing) -> Text {
+  near_tip = wing.cells_in(:leading).filter(cell => 79 <= 100 * cell.hub.x / wing.frame.length < 88)
+  of_cells(near_tip.filter(cell => cell.sides.any(side => wing.mesh.outline.has(side))))
+}
