@@ -1,8 +1,12 @@
 import ./views/light_table { LightTable }
+import ./views/trays { Trays }
 
 view Page() {
   <div class="room dark">
     <header class="masthead"><h1>"The Wing in the Slate"</h1></header>
-    <main><LightTable/></main>
+    <main>
+      <div class="study"><LightTable/></div>
+      <div class="pondside"><Trays/></div>
+    </main>
   </div>
 }

@@ -9,3 +9,24 @@ pub live current = @saved.value else Pond(1)
 // Growing is slow, so the wing follows just its origin, and not every change to the pond.
 live fossil_origin = @current.fossil
 pub live fossil = grow(@fossil_origin)
+
+// The specimen is the dragonfly whose wing is on the light table.
+var specimen_id: Int? = none
+pub live specimen = if @specimen_id is some(id) { @current.find(id) } else { none }
+pub live specimen_wing = @specimen.map(one => grow(one.origin))
+
+pub table Lens | label: Str {
+  overlay      | "Overlay"
+  wing         | "Wing"
+  slate        | "Slate"
+}
+
+var chosen_lens = Lens.overlay
+pub live lens = if @specimen is none { Lens.slate } else { @chosen_lens }
+
+pub fn look_through(chosen: Lens) { @chosen_lens = chosen }
+
+pub fn examine(id: Int) {
+  @specimen_id = id
+  if @chosen_lens == :slate { @chosen_lens = :overlay }
+}

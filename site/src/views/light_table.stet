@@ -1,14 +1,68 @@
 import extra/zoomable { Zoomable }
-import ../game
+import ../game { Lens }
+import ../rules/wing { Wing }
+import ./living_wing { LivingWing }
 import ./slate { Slate }
+import ./wing_art { WingArt }
 
 pub view LightTable() {
   <section class="light-table" aria-label="Light table">
-    <Zoomable label="Light table" class="glass">
-      <svg viewBox="-3500 -3000 59000 23000" role="img" aria-label="The fossil wing">
-        <Slate fossil={game.fossil} number={game.current.slate}/>
-      </svg>
-    </Zoomable>
-    <p class="fossil-key">"Fossil, {game.fossil.cell_count()} cells"</p>
+    <div class="glass lens-{game.lens.name}">
+      <Zoomable label="Magnifier">
+        <svg viewBox="-3500 -3000 59000 23000" role="img" aria-label={description()}>
+          <Picture/>
+        </svg>
+      </Zoomable>
+    </div>
+    <div class="rail">
+      <p class="key fossil-key">"Fossil, {game.fossil.cell_count()} cells"</p>
+      if game.specimen is some(specimen) and game.specimen_wing is some(living) {
+        <p class="key living-key">"{specimen.name()}, {living.cell_count()} cells"</p>
+      }
+      <div class="segmented" role="group" aria-label="View">
+        for lens in Lens.all {
+          <button
+            class="small"
+            aria-pressed={game.lens == lens}
+            disabled={game.specimen is none and lens != :slate}
+            on.click={game.look_through(lens)}
+          >
+            {lens.label}
+          </button>
+        }
+      </div>
+    </div>
   </section>
+}
+
+fn description() -> Text {
+  name = game.specimen?.name() else ""
+  match game.lens {
+    :overlay => "{name}'s wing, laid over the fossil"
+    :wing => "{name}'s wing"
+    :slate => "The fossil wing in its slate"
+  }
+}
+
+view Picture() {
+  if game.lens != :slate and game.specimen_wing is some(living) {
+    <Ruler/>
+    if game.lens != :wing { <g class="tracing"><WingArt wing={game.fossil}/></g> }
+    <LivingWing key={game.specimen?.id else 0} wing={living}/>
+  } else {
+    <Slate fossil={game.fossil} number={game.current.slate}/>
+  }
+}
+
+view Ruler() {
+  <g class="ruler">
+    for mm in 0..=52 {
+      <path d="M{1000 * mm},-3000v{if mm % 5 == 0 { 800 } else { 450 }}"/>
+      if mm % 10 == 0 {
+        <text x={1000 * mm} y="-1400">
+          if mm == 50 { "50 mm" } else { "{mm}" }
+        </text>
+      }
+    }
+  </g>
 }

@@ -1,0 +1,11 @@
+.slide { position: relative; border: 1px solid var(--seam); border-radius: 8px; background: var(--bench); }
+.slide.on-table { border-color: var(--amber); box-shadow: 0 0 0 1px var(--amber), 0 0 22px #e8bb6638; }
+
+.mount { display: block; width: 100%; padding: 0; border-radius: 7px 7px 0 0; background: #e4dbc4; cursor: pointer; transition: background 150ms; }
+.mount:hover, .on-table .mount { background: #fff8e4; }
+svg { display: block; width: 100%; height: auto; --ink: #57290a; --fine-ink: #7d4c1d; --membrane: #f0b85a55; --fine: 95px; --bold: 200px; }
+.outline { fill: none; stroke: #3b7fb3; stroke-width: 300px; }
+
+.label { display: flex; align-items: center; gap: 0.4rem; min-height: 2rem; padding: 0.15rem 0.25rem 0.15rem 0.55rem; }
+.name { font-family: var(--font-heading); font-size: 1rem; white-space: nowrap; }
+.score { color: var(--amber); font-variant-numeric: tabular-nums; }

@@ -1,0 +1,33 @@
+import ../game
+import ../rules/dragonfly { Dragonfly }
+import ../rules/likeness { percent }
+import ../rules/wing { grow }
+import ./paths
+import ./wing_art { WingArt }
+
+live fossil_outline = paths.ring(game.fossil.mesh.outline)
+
+// A shed wing on its card, over the fossil's outline.
+pub view Card(one: Dragonfly) {
+  live origin = one.origin
+  live shed = grow(@origin)
+  live is_on_table = game.specimen?.id == one.id
+
+  <li class="slide" class.on-table={@is_on_table}>
+    <button
+      class="plain mount"
+      aria-label="Examine {one.name()}"
+      aria-pressed={@is_on_table}
+      on.click={game.examine(one.id)}
+    >
+      <svg viewBox="-1500 -1000 55000 18500" aria-hidden="true">
+        <path class="outline" d={@fossil_outline}/>
+        <WingArt wing={@shed}/>
+      </svg>
+    </button>
+    <div class="label">
+      <span class="name">"{one.name()} {one.sex().sign}"</span>
+      <span class="score">{percent(one.likeness)}</span>
+    </div>
+  </li>
+}

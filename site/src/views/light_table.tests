@@ -1,0 +1,54 @@
+import test_tabs { css, open_tab }
+import ../helpers { closed_loops, path_of }
+import ../rules/geometry { Edge, Point, sides_of }
+import ../rules/pond { Pond }
+import ../rules/wing { grow }
+
+with test_tabs
+
+// Reads a drawn loop back into its sides.
+fn read_ring(path: Str) -> List<Edge> {
+  corners = path.replace("M", "").replace("Z", "").split(' ').list().filter_map(pair => {
+    (x, y) = pair.cut(',')
+    Point { x: try x.to_int(), y: try y?.to_int() }
+  })
+
+  sides_of(corners)
+}
+
+fn read_rings(path: Str) -> List<List<Edge>> {
+  path[1..].split('M').list().map(ring => read_ring(ring))
+}
+
+fn rings_of(grown: wing.Wing) -> List<List<Edge>> { grown.mesh.cells.map(cell => cell.sides) }
+
+test "the fossil is drawn from its checked mesh, with as many cells as the page says" {
+  tab = open_tab("/")
+  drawn = path_of(tab, ".fossil .cells")
+  expect tab.texts(css(".key")) == ["Fossil, {closed_loops(drawn)} cells"]
+  expect read_rings(drawn) == rings_of(grow(Pond(1).fossil))
+}
+
+test "a chosen wing is laid over the fossil, with as many cells as the page says" {
+  tab = open_tab("/")
+  fossil = path_of(tab, ".fossil .cells")
+  tab.click("Examine Alder")
+  alder = rings_of(grow(Pond(1).founders[3].origin))
+  expect tab.texts(css(".living-key")) == ["Alder, {alder.size} cells"]
+  expect tab.count(css(".living .cell")) == alder.size
+  expect read_ring(path_of(tab, ".living .cell:nth-child(200)")) == alder[199]
+  expect read_rings(path_of(tab, ".on-table .cells")) == alder
+  expect path_of(tab, ".tracing .cells") == fossil
+}
+
+test "the views show the wing or the slate alone, and choosing a wing always shows it" {
+  tab = open_tab("/")
+  expect tab.is_disabled("Overlay")
+  tab.click("Examine Iris")
+  tab.click("Wing")
+  expect tab.count(css(".living")) == 1 and tab.count(css(".tracing")) == 0
+  tab.click("Slate")
+  expect tab.count(css(".living")) == 0 and tab.count(css(".fossil")) == 1
+  tab.click("Examine Reed")
+  expect tab.count(css(".living")) == 1 and tab.count(css(".tracing")) == 1
+}
