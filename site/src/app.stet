@@ -1,11 +1,12 @@
 import ./views/light_table { LightTable }
+import ./views/report { Report }
 import ./views/trays { Trays }
 
 view Page() {
   <div class="room dark">
     <header class="masthead"><h1>"The Wing in the Slate"</h1></header>
     <main>
-      <div class="study"><LightTable/></div>
+      <div class="study"><LightTable/><Report/></div>
       <div class="pondside"><Trays/></div>
     </main>
   </div>

@@ -1,5 +1,6 @@
 // The page's state. The pond is saved in the browser, and is the same in every tab.
 import storage
+import ./rules/likeness { Verdict, judge }
 import ./rules/pond { Pond }
 import ./rules/wing { grow }
 
@@ -15,8 +16,15 @@ var specimen_id: Int? = none
 pub live specimen = if @specimen_id is some(id) { @current.find(id) } else { none }
 pub live specimen_wing = @specimen.map(one => grow(one.origin))
 
+pub live verdicts: List<Verdict> = if @specimen_wing is some(living) {
+  judge(living, @fossil)
+} else {
+  []
+}
+
 pub table Lens | label: Str {
   overlay      | "Overlay"
+  regions      | "Regions"
   wing         | "Wing"
   slate        | "Slate"
 }

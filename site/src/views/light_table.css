@@ -15,6 +15,7 @@
 svg { display: block; width: 100%; }
 
 .tracing { --ink: #2b6c9e; --fine-ink: #7fabc9; --stigma: #2b6c9e80; --membrane: #6fa6cc26; --fine: 40px; --bold: 150px; }
+.lens-regions .tracing { --fine-ink: none; --stigma: none; }
 .lens-wing { --sheen: 0.8; }
 
 .ruler path { stroke: #9c8c68; stroke-width: 45px; }

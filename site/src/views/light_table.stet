@@ -2,6 +2,7 @@ import extra/zoomable { Zoomable }
 import ../game { Lens }
 import ../rules/wing { Wing }
 import ./living_wing { LivingWing }
+import ./regions { RegionMap }
 import ./slate { Slate }
 import ./wing_art { WingArt }
 
@@ -39,6 +40,7 @@ fn description() -> Text {
   name = game.specimen?.name() else ""
   match game.lens {
     :overlay => "{name}'s wing, laid over the fossil"
+    :regions => "{name}'s wing, with each region coloured by its likeness"
     :wing => "{name}'s wing"
     :slate => "The fossil wing in its slate"
   }
@@ -48,7 +50,11 @@ view Picture() {
   if game.lens != :slate and game.specimen_wing is some(living) {
     <Ruler/>
     if game.lens != :wing { <g class="tracing"><WingArt wing={game.fossil}/></g> }
-    <LivingWing key={game.specimen?.id else 0} wing={living}/>
+    if game.lens == :regions {
+      <RegionMap wing={living}/>
+    } else {
+      <LivingWing key={game.specimen?.id else 0} wing={living}/>
+    }
   } else {
     <Slate fossil={game.fossil} number={game.current.slate}/>
   }
