@@ -1,3 +1,4 @@
+import widgets/tooltips
 import ./views/light_table { LightTable }
 import ./views/report { Report }
 import ./views/trays { Trays }
@@ -9,5 +10,6 @@ view Page() {
       <div class="study"><LightTable/><Report/></div>
       <div class="pondside"><Trays/></div>
     </main>
+    <tooltips.Tooltips/>
   </div>
 }

@@ -1,4 +1,14 @@
-import test_tabs { BrowserTab, css }
+import json
+import test_tabs { BrowserTab, css, open_blank_tab }
+import ./rules/pond { Pond }
+
+// Opens the page on a game that was saved earlier.
+pub fn open_pond(saved: Pond) -> BrowserTab {
+  tab = open_blank_tab()
+  tab.store(:local, "pond", json.encode(saved))
+  tab.visit("/")
+  tab
+}
 
 pub fn path_of(tab: BrowserTab, selector: Str) -> Text {
   tab.attribute(css(selector), "d") else panic("there's no such path")

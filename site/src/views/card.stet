@@ -3,6 +3,7 @@ import ../rules/dragonfly { Dragonfly }
 import ../rules/likeness { percent }
 import ../rules/wing { grow }
 import ./paths
+import ./trait_notes { TraitDots }
 import ./wing_art { WingArt }
 
 live fossil_outline = paths.ring(game.fossil.mesh.outline)
@@ -26,6 +27,7 @@ pub view Card(one: Dragonfly) {
       </svg>
     </button>
     <div class="label">
+      <TraitDots origin={@origin}/>
       <span class="name">"{one.name()} {one.sex().sign}"</span>
       <span class="score">{percent(one.likeness)}</span>
     </div>

@@ -3,6 +3,7 @@ import ../game
 import ../rules/dragonfly { Dragonfly, name_of }
 import ../rules/likeness { percent, revival }
 import ./regions { RegionList }
+import ./trait_notes { TraitNotes }
 
 pub view Report() {
   <section class="report" aria-label="Keeper's notes">
@@ -13,6 +14,7 @@ pub view Report() {
         <p class="overall"><b>{percent(specimen.likeness)}</b>" likeness"</p>
       </header>
       <RegionList wing={living}/>
+      <TraitNotes origin={specimen.origin}/>
     } else {
       <Story/>
     }
