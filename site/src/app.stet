@@ -1,5 +1,6 @@
 import widgets/tooltips
 import ./views/light_table { LightTable }
+import ./views/nursery { Nursery }
 import ./views/report { Report }
 import ./views/trays { Trays }
 
@@ -8,7 +9,7 @@ view Page() {
     <header class="masthead"><h1>"The Wing in the Slate"</h1></header>
     <main>
       <div class="study"><LightTable/><Report/></div>
-      <div class="pondside"><Trays/></div>
+      <div class="pondside"><Trays/><Nursery/></div>
     </main>
     <tooltips.Tooltips/>
   </div>

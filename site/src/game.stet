@@ -1,11 +1,25 @@
 // The page's state. The pond is saved in the browser, and is the same in every tab.
 import storage
 import ./rules/likeness { Verdict, judge }
-import ./rules/pond { Pond }
+import ./rules/pond { Pond, closest }
+import ./rules/traits { Youth }
 import ./rules/wing { grow }
 
+const first_slate = 1
+
+// The slot has no default pond, since growing one would slow every visit.
 live saved = storage.slot<Pond?>("pond", none)
-pub live current = @saved.value else Pond(1)
+pub live current = @saved.value else Pond(first_slate)
+
+fn change<R: Owned>(make_change: pure fn(edit Pond) -> R) -> R {
+  unsaved = copy @current
+  @saved.change((edit slot) => {
+    var newest = slot else unsaved
+    answer = make_change(edit newest)
+    slot = newest
+    answer
+  })
+}
 
 // Growing is slow, so the wing follows just its origin, and not every change to the pond.
 live fossil_origin = @current.fossil
@@ -37,4 +51,38 @@ pub fn look_through(chosen: Lens) { @chosen_lens = chosen }
 pub fn examine(id: Int) {
   @specimen_id = id
   if @chosen_lens == :slate { @chosen_lens = :overlay }
+}
+
+pub table Tray | label: Str {
+  pond         | "Pond"
+  brood        | "Brood"
+}
+
+var chosen_tray = Tray.brood
+
+pub live tray = if @chosen_tray == :brood and @current.brood.is_empty() {
+  Tray.pond
+} else {
+  @chosen_tray
+}
+
+pub fn open_tray(chosen: Tray) { @chosen_tray = chosen }
+
+pub fn toggle_parent(id: Int) { change((edit it) => it.toggle_parent(id)) }
+
+pub fn set_water(water: Youth) { change((edit it) => it.set_water(water)) }
+
+// This is as long as a brood takes to fade in. A second press in that time would send it off
+// unseen.
+const emerging_time = 900ms
+
+pub action breed() {
+  skip if running
+
+  seed = Random.below(1_000_000_000)
+  change((edit it) => it.breed(seed))
+  if @current.brood.is_empty() { return }
+  open_tray(:brood)
+  examine(closest(@current.brood).id)
+  await sleep(emerging_time)
 }

@@ -1,5 +1,5 @@
 import json
-import test_tabs { BrowserTab, css, open_blank_tab }
+import test_tabs { BrowserTab, css, open_blank_tab, open_tab, wait }
 import ./rules/pond { Pond }
 
 // Opens the page on a game that was saved earlier.
@@ -15,3 +15,15 @@ pub fn path_of(tab: BrowserTab, selector: Str) -> Text {
 }
 
 pub fn closed_loops(path: Str) -> Int { path.bytes.count(letter => letter == 'Z') }
+
+pub fn open_paired() -> BrowserTab {
+  tab = open_tab("/")
+  tab.click("Iris as mother")
+  tab.click("Alder as father")
+  tab
+}
+
+pub fn raise(tab: BrowserTab) {
+  tab.click("Raise a brood")
+  wait(1s)
+}

@@ -8,4 +8,12 @@ svg { display: block; width: 100%; height: auto; --ink: #57290a; --fine-ink: #7d
 
 .label { display: flex; align-items: center; gap: 0.4rem; min-height: 2rem; padding: 0.15rem 0.25rem 0.15rem 0.55rem; }
 .name { font-family: var(--font-heading); font-size: 1rem; white-space: nowrap; }
-.score { color: var(--amber); font-variant-numeric: tabular-nums; }
+.score { color: var(--amber); font-size: 0.78rem; font-variant-numeric: tabular-nums; }
+.words { display: grid; flex: 1; min-width: 0; line-height: 1.15; }
+.parent { padding-inline: 0.5rem; text-transform: capitalize; }
+.parent[aria-pressed="true"] { border-color: var(--amber); background: var(--amber); color: #241a05; }
+
+@media (prefers-reduced-motion: no-preference) {
+  :global(.tray-brood) svg { animation: unfurl 900ms ease-out backwards; transform-origin: 3% 20%; }
+}
+@keyframes unfurl { from { opacity: 0; transform: scale(0.35, 0.1) rotate(18deg); } }

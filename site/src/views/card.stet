@@ -28,8 +28,18 @@ pub view Card(one: Dragonfly) {
     </button>
     <div class="label">
       <TraitDots origin={@origin}/>
-      <span class="name">"{one.name()} {one.sex().sign}"</span>
-      <span class="score">{percent(one.likeness)}</span>
+      <div class="words">
+        <span class="name">"{one.name()} {one.sex().sign}"</span>
+        <span class="score">{percent(one.likeness)}</span>
+      </div>
+      <button
+        class="small parent"
+        aria-label="{one.name()} as {one.sex().role}"
+        aria-pressed={game.current.parent(one.sex())?.id == one.id}
+        on.click={game.toggle_parent(one.id)}
+      >
+        {one.sex().role}
+      </button>
     </div>
   </li>
 }

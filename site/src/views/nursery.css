@@ -1,0 +1,24 @@
+.nursery {
+  display: grid;
+  gap: 0.6rem;
+  padding: 0.7rem 0.9rem 0.85rem;
+  border: 1px solid #2b4c48;
+  border-radius: 12px;
+  background:
+    repeating-radial-gradient(ellipse at 88% 0, #0000 0 26px, #ffffff07 27px 28px),
+    linear-gradient(#173431, #112224);
+}
+header { display: flex; flex-wrap: wrap; justify-content: space-between; align-items: baseline; gap: 0 1rem; }
+h2 { margin: 0; color: var(--paper); font-size: 1.25rem; font-weight: 400; letter-spacing: 0; }
+.pair { margin: 0; color: #a9c2bd; font: 1.1rem var(--font-heading); }
+.link { font: inherit; }
+
+.water { display: grid; grid-template-columns: 1fr 1fr; gap: 1.4rem; }
+label { gap: 0.1rem; margin: 0; }
+label b { color: var(--amber); }
+input { width: 100%; margin: 0; }
+small { display: flex; justify-content: space-between; color: #a9c2bd; font-size: 0.72rem; }
+
+.lacks { color: #c5d6d2; font-size: 0.8rem; }
+.lacks ul { margin: 0; padding-inline-start: 1.1rem; }
+.lacks li { margin: 0; }

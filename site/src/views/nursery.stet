@@ -1,0 +1,83 @@
+// Where the next brood is planned: its parents, and the water that it will grow up in.
+import ../game
+import ../rules/advice { Lack, lacks }
+import ../rules/dragonfly { Dragonfly, Sex }
+import ../rules/traits { Youth }
+
+pub view Nursery() {
+  live is_paired = game.current.mother is not none and game.current.father is not none
+
+  <section class="nursery" aria-label="The next brood">
+    <header>
+      <h2>"Season {game.current.seasons.size + 1}"</h2>
+      <p class="pair"><Parent sex={:female}/>" × "<Parent sex={:male}/></p>
+    </header>
+    <Water water={game.current.water}/>
+    <button class="primary" disabled={not @is_paired} on.click={game.breed()}>
+      "Raise a brood"
+    </button>
+    <Warning missing={lacks(game.current)}/>
+  </section>
+}
+
+view Parent(sex: Sex) {
+  if game.current.parent(sex) is some(parent) {
+    <Name one={parent}/>
+  } else {
+    <i>"choose a {sex.role}"</i>
+  }
+}
+
+view Name(one: Dragonfly) {
+  <button class="link" on.click={game.examine(one.id)}>{one.name()}</button>
+}
+
+view Water(water: Youth) {
+  <div class="water">
+    <label>
+      <span>"Food " <b>{water.food_name()}</b></span>
+      <input
+        type="range"
+        min="0"
+        max="4"
+        aria-label="Food"
+        aria-valuetext={water.food_name()}
+        value={water.food}
+        on.input={game.set_water(Youth { ..water, food: value })}
+      />
+      <small><span>"coarse cells"</span><span>"fine"</span></small>
+    </label>
+    <label>
+      <span>"Warmth " <b>"{water.celsius()} °C"</b></span>
+      <input
+        type="range"
+        min="0"
+        max="4"
+        aria-label="Warmth"
+        aria-valuetext="{water.celsius()} °C"
+        value={water.warmth}
+        on.input={game.set_water(Youth { ..water, warmth: value })}
+      />
+      <small><span>"upright grain"</span><span>"drawn out"</span></small>
+    </label>
+  </div>
+}
+
+view Warning(missing: List<Lack>) {
+  if missing.is_empty() { return }
+  <div class="lacks">
+    "Neither parent has the fossil's gene for:"
+    <ul>
+      for lack in missing {
+        <li>
+          <b>{lack.gene.name}</b>
+          ", carried by "
+          for i, carrier in lack.carriers {
+            if i > 0 { ", " }
+            <Name one={carrier}/>
+          }
+        </li>
+      }
+    </ul>
+  </div>
+}

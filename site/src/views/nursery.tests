@@ -1,0 +1,64 @@
+import test_tabs { css, open_tab, wait }
+import ../helpers { open_paired, open_pond, raise }
+import ../rules/pond { Pond }
+
+with test_tabs
+
+test "a brood needs both a mother and a father" {
+  tab = open_tab("/")
+  tab.click("Iris as mother")
+  tab.click("Cress as mother")
+  expect tab.texts(css(".pair")) == ["Cress × choose a father"]
+  expect tab.is_disabled("Raise a brood")
+  tab.click("Moss as father")
+  expect not tab.is_disabled("Raise a brood")
+  tab.click("Cress as mother")
+  expect tab.texts(css(".pair")) == ["choose a mother × Moss"]
+  expect tab.is_disabled("Raise a brood")
+}
+
+test "a brood grows up in the chosen water, and its closest wing goes on the table" {
+  tab = open_paired()
+  tab.type("Food", "3")
+  tab.type("Warmth", "0")
+  expect tab.texts(css(".water b")) == ["rich", "14 °C"]
+  raise(tab)
+  expect tab.texts(css(".tray .name")).join(" ")
+    == "Lily ♀ Rush ♂ Fern ♀ Tarn ♂ Myrtle ♀ Sedge ♂ Mint ♀ Heron ♂"
+  expect tab.texts(css(".overall b")).first() == tab.texts(css(".tray .score")).max()
+  expect tab.texts(css(".nursery h2")) == ["Season 2"]
+
+  // A wing that has grown isn't changed by the next brood's water.
+  tab.type("Warmth", "4")
+  expect tab.texts(css(".history"))
+    == ["Season 1, from Iris and Alder. Grew up at 14 °C on rich food."]
+}
+
+test "a double click raises just one brood" {
+  tab = open_paired()
+  tab.double_click("Raise a brood")
+  wait(2s)
+  expect tab.texts(css(".nursery h2")) == ["Season 2"]
+}
+
+test "a pair that lacks a gene is told who carries it" {
+  tab = open_pond(Pond(4))
+  tab.click("Cress as mother")
+  tab.click("Moss as father")
+  expect tab.texts(css(".lacks li"))
+    == ["length, carried by Iris", "cells, carried by Willow, Alder, Tansy"]
+  tab.click("Willow")
+  expect tab.texts(css(".report h2")) == ["Willow ♀"]
+}
+
+test "two tabs breed in one pond, which outlasts a reload" {
+  (one, other) = (open_paired(), open_tab("/"))
+  one.click("Raise a brood")
+  other.click("Raise a brood")
+  wait(1s)
+  scores = other.texts(css(".tray .score"))
+  expect one.texts(css(".tray .score")) == scores
+  one.reload()
+  expect one.texts(css(".tray .score")) == scores
+  expect one.texts(css(".nursery h2")) == ["Season 3"]
+}
