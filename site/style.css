@@ -18,3 +18,5 @@
 body { background: var(--night); }
 
 .room { max-width: 104rem; margin: 0 auto; padding: 0.75rem 1.25rem 1.25rem; }
+
+h1, h2, h3 { font-family: var(--font-heading); font-weight: 400; letter-spacing: 0; }

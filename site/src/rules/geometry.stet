@@ -60,3 +60,10 @@ pub fn winding(sides: [Edge], point: Point) -> Int { sides.sum(side => crossing(
 pub fn double_area(sides: [Edge]) -> Int {
   sides.sum(side => turn(side.from, side.to, Point { x: 0, y: 0 }))
 }
+
+// The y at this x of a line that runs rightward, if it reaches there.
+pub fn depth_at(line: [Point], x: Int) -> Int? {
+  next = line.partition_point(point => point.x <= x)
+  (left, right) = (try line.get(next - 1), try line.get(next))
+  left.y + (right.y - left.y) * (x - left.x) / (right.x - left.x)
+}

@@ -1,6 +1,6 @@
 // Measures a region of a wing as a keeper would on the light table, knowing nothing of its genes.
 import ./frame { Panel, Region }
-import ./geometry { Point }
+import ./geometry { depth_at }
 import ./wing { Wing }
 
 // A wing is measured along lines that run across it, this many micrometres apart.
@@ -36,9 +36,3 @@ fn span_of(places: [Int]) -> Span { Span { from: places.min() else 0, to: places
 fn extent(places: [Int]) -> Int { span_of(places).width() }
 
 pub fn Span.width(self) -> Int { @to - @from }
-
-fn depth_at(line: [Point], x: Int) -> Int? {
-  next = line.partition_point(point => point.x <= x)
-  (left, right) = (try line.get(next - 1), try line.get(next))
-  left.y + (right.y - left.y) * (x - left.x) / (right.x - left.x)
-}

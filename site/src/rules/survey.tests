@@ -1,4 +1,4 @@
-import ./geometry { double_area }
+import ./geometry { Point, double_area }
 import ./samples { middling, middling_but, origin_of }
 import ./traits { Youth }
 import ./wing { grow }

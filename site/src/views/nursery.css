@@ -9,7 +9,7 @@
     linear-gradient(#173431, #112224);
 }
 header { display: flex; flex-wrap: wrap; justify-content: space-between; align-items: baseline; gap: 0 1rem; }
-h2 { margin: 0; color: var(--paper); font-size: 1.25rem; font-weight: 400; letter-spacing: 0; }
+h2 { margin: 0; color: var(--paper); font-size: 1.25rem; }
 .pair { margin: 0; color: #a9c2bd; font: 1.1rem var(--font-heading); }
 .link { font: inherit; }
 

@@ -1,5 +1,5 @@
 // Turns a wing into the text of SVG paths, in micrometres.
-import ../rules/geometry { Edge, Point }
+import ../rules/geometry { Edge, Point, depth_at }
 import ../rules/mesh { Cell }
 import ../rules/wing { Wing }
 
@@ -15,6 +15,8 @@ pub fn main_veins(wing: Wing) -> Text {
 
 // The stigma is the dark patch that every dragonfly has on its leading edge, near the tip.
 pub fn stigma(wing: Wing) -> Text {
-  near_tip = wing.cells_in(:leading).filter(cell => 79 <= 100 * cell.hub.x / wing.frame.length < 88)
-  of_cells(near_tip.filter(cell => cell.sides.any(side => wing.mesh.outline.has(side))))
+  of_cells(wing.mesh.cells.filter(cell => {
+    is_near_tip = 79 <= 100 * cell.hub.x / wing.frame.length < 88
+    is_near_tip and depth_at(wing.frame.veins[0], cell.hub.x) is some(vein) and cell.hub.y < vein
+  }))
 }

@@ -6,14 +6,21 @@ import ../rules/likeness { Score, percent }
 import ../rules/wing { Wing }
 import ./paths
 
-// From red for a poor likeness to green for a close one.
-fn hue(score: Score) -> Int { max(score - 350, 0) * 140 / 650 }
+// From red for a poor likeness to green for a close one. It changes fastest near the top, where it
+// matters.
+fn hue(score: Score) -> Int { max(score - 400, 0).pow(2) * 145 / 360_000 }
+
+table label_percent(region: Region) -> Int {
+  :leading => 20
+  :tip     => 55
+  else     => 68
+}
 
 // A label goes midway between the region's borders, at a place along it where there's room.
 fn label_place(wing: Wing, region: Region) -> Point {
   panel = wing.frame.panels.last_where(panel => panel.region == region)
     else panic("a region has no panel")
-  station = panel.front.size * (if region is :leading | :tip { 40 } else { 66 }) / 100
+  station = panel.front.size * label_percent(region) / 100
   Point { x: panel.front[station].x, y: (panel.front[station].y + panel.back[station].y) / 2 }
 }
 
@@ -29,7 +36,7 @@ pub view RegionMap(wing: Wing) {
   for verdict in game.verdicts key verdict.region {
     place = label_place(wing, verdict.region)
     <g class="tag" transform="translate({place.x} {place.y})">
-      <rect x="-2600" y="-1150" width="5200" height="2300" rx="400"/>
+      <rect x="-2750" y="-1150" width="5500" height="2300" rx="400"/>
       <text y="-200">{verdict.region.label}</text>
       <text y="780" class="figure">{percent(verdict.score())}</text>
     </g>

@@ -1,6 +1,6 @@
 .report { display: grid; grid-template-columns: minmax(0, 1fr); gap: 0.6rem; }
 header { display: flex; align-items: baseline; gap: 0 0.9rem; }
-h2 { margin: 0; color: var(--paper); font-size: 1.6rem; font-weight: 400; letter-spacing: 0; }
+h2 { margin: 0; color: var(--paper); font-size: 1.6rem; }
 header h2, .overall { white-space: nowrap; }
 p { margin: 0; }
 .history { flex: 1; color: var(--muted-foreground); }
@@ -12,7 +12,7 @@ p { margin: 0; }
 .lead { max-width: 44rem; margin: 0.5rem 0 1.3rem; font: 1.15rem/1.5 var(--font-heading); }
 ol { display: grid; grid-template-columns: repeat(auto-fit, minmax(12rem, 1fr)); gap: 1rem 1.6rem; margin: 0; padding: 0; list-style: none; }
 li { padding-top: 0.6rem; border-top: 1px solid var(--seam); color: var(--muted-foreground); counter-increment: step; }
-h3 { margin: 0 0 0.2rem; color: var(--amber); font-size: 1.2rem; font-weight: 400; letter-spacing: 0; }
+h3 { margin: 0 0 0.2rem; color: var(--amber); font-size: 1.2rem; }
 h3::before { content: counter(step) ". "; }
 
 @media (max-width: 74rem) {
