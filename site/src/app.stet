@@ -1,3 +1,4 @@
+import widgets/toasts
 import widgets/tooltips
 import ./views/light_table { LightTable }
 import ./views/nursery { Nursery }
@@ -11,6 +12,7 @@ view Page() {
       <div class="study"><LightTable/><Report/></div>
       <div class="pondside"><Trays/><Nursery/></div>
     </main>
+    <toasts.ToastList/>
     <tooltips.Tooltips/>
   </div>
 }

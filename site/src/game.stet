@@ -1,7 +1,8 @@
 // The page's state. The pond is saved in the browser, and is the same in every tab.
 import storage
+import widgets/toasts
 import ./rules/likeness { Verdict, judge }
-import ./rules/pond { Pond, closest }
+import ./rules/pond { Pond, closest, most_kept }
 import ./rules/traits { Youth }
 import ./rules/wing { grow }
 
@@ -56,6 +57,7 @@ pub fn examine(id: Int) {
 pub table Tray | label: Str {
   pond         | "Pond"
   brood        | "Brood"
+  drawer       | "Drawer"
 }
 
 var chosen_tray = Tray.brood
@@ -69,6 +71,12 @@ pub live tray = if @chosen_tray == :brood and @current.brood.is_empty() {
 pub fn open_tray(chosen: Tray) { @chosen_tray = chosen }
 
 pub fn toggle_parent(id: Int) { change((edit it) => it.toggle_parent(id)) }
+
+pub fn toggle_kept(id: Int) {
+  if not change((edit it) => it.toggle_kept(id)) {
+    toasts.show("The pond has room to keep {most_kept}. Let one go first.", kind: :warning)
+  }
+}
 
 pub fn set_water(water: Youth) { change((edit it) => it.set_water(water)) }
 

@@ -13,6 +13,11 @@ svg { display: block; width: 100%; height: auto; --ink: #57290a; --fine-ink: #7d
 .parent { padding-inline: 0.5rem; text-transform: capitalize; }
 .parent[aria-pressed="true"] { border-color: var(--amber); background: var(--amber); color: #241a05; }
 
+.ticket { position: absolute; right: 0.25rem; bottom: 2.6rem; padding: 0 0.35rem; border-radius: 3px; background: #57290a; color: var(--paper); font-size: 0.68rem; pointer-events: none; }
+.pin { position: absolute; left: 0; bottom: 2.35rem; display: grid; place-items: center; width: 1.7rem; height: 1.7rem; min-height: 0; padding: 0; color: #6f6247; cursor: pointer; }
+.pin:hover, .pin[aria-pressed="true"] { color: #b1331a; }
+.pin[aria-pressed="true"] :global(svg) { fill: currentColor; }
+
 @media (prefers-reduced-motion: no-preference) {
   :global(.tray-brood) svg { animation: unfurl 900ms ease-out backwards; transform-origin: 3% 20%; }
 }

@@ -1,3 +1,4 @@
+import icons { Icon }
 import ../game
 import ../rules/dragonfly { Dragonfly }
 import ../rules/likeness { percent }
@@ -26,6 +27,14 @@ pub view Card(one: Dragonfly) {
         <WingArt wing={@shed}/>
       </svg>
     </button>
+    if game.tray == :drawer {
+      <span class="ticket">
+        if one.season() == 0 { "wild" } else { "season {one.season()}" }
+      </span>
+    } else if one.season() > 0 {
+      if game.current.drawer.closest().id == one.id { <span class="ticket">"closest yet"</span> }
+      <Pin one={one}/>
+    }
     <div class="label">
       <TraitDots origin={@origin}/>
       <div class="words">
@@ -42,4 +51,18 @@ pub view Card(one: Dragonfly) {
       </button>
     </div>
   </li>
+}
+
+view Pin(one: Dragonfly) {
+  is_kept = game.current.is_kept(one.id)
+
+  <button
+    class="plain pin"
+    aria-label="Keep {one.name()}"
+    aria-pressed={is_kept}
+    data-tip={if is_kept { "Let go" } else { "Keep in the pond" }}
+    on.click={game.toggle_kept(one.id)}
+  >
+    <Icon name={icons.pin}/>
+  </button>
 }

@@ -5,9 +5,16 @@ import ./card { Card }
 
 fn contents(tray: Tray) -> List<Dragonfly> {
   match tray {
-    :pond => game.current.founders
+    :pond => game.current.kept + game.current.founders
     :brood => game.current.brood
+    :drawer => game.current.drawer.attempts.reversed()
   }
+}
+
+table caption(tray: Tray) -> Str {
+  :pond   => "These stay, and can be parents in any season."
+  :brood  => "These fly off with the next brood. Pin one to keep it in the pond."
+  :drawer => "Each was the closest yet in its season, and can still be a parent."
 }
 
 pub view Trays() {
@@ -22,7 +29,8 @@ pub view Trays() {
       view label(tray) { {tray.label} }
     </tabs.Tabs>
     <tabs.Panel id="trays">
-      <ul class="tray tray-{game.tray.name}">
+      <p class="caption">{caption(game.tray)}</p>
+      <ul key={game.tray} class="tray tray-{game.tray.name}">
         for one in contents(game.tray) { <Card one={one}/> }
       </ul>
     </tabs.Panel>

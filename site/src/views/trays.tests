@@ -1,0 +1,48 @@
+import test_tabs { css }
+import ../helpers { open_paired, raise }
+
+with test_tabs
+
+test "the drawer has just the record wings, with the closest first" {
+  tab = open_paired()
+  var records: List<Text> = [tab.texts(css(".tray .score")).max() else ""]
+  var tickets: List<Text> = ["wild"]
+  for season in 1..=4 {
+    raise(tab)
+    best = tab.texts(css(".tray .score")).max() else ""
+    expect tab.is_visible("closest yet") == (best > records[0])
+    if best > records[0] {
+      records.insert(0, best)
+      tickets.insert(0, "season {season}")
+    }
+  }
+
+  expect 1 < records.size < 5
+  tab.click("Drawer")
+  expect tab.texts(css(".tray .score")) == records
+  expect tab.texts(css(".tray .ticket")) == tickets
+}
+
+test "a pinned dragonfly stays in the pond until it's let go, even from the light table" {
+  tab = open_paired()
+  raise(tab)
+  tab.click("Keep Rush")
+  raise(tab)
+  tab.click("Pond")
+  expect tab.count(css(".tray .name")) == 9
+  tab.click("Examine Rush")
+  expect tab.texts(css(".report h2")) == ["Rush ♂"]
+  tab.click("Keep Rush")
+  expect tab.count(css(".tray .name")) == 8
+  expect tab.count(css(".fossil")) == 1
+}
+
+test "a ninth can't be pinned, and the page says why" {
+  tab = open_paired()
+  raise(tab)
+  for name in "Lily Rush Fern Tarn Myrtle Sedge Mint Heron".words() { tab.click("Keep {name}") }
+  raise(tab)
+  tab.click("Keep Hazel")
+  expect tab.is_visible("The pond has room to keep 8. Let one go first.")
+  expect tab.attribute("Keep Hazel", "aria-pressed") == "false"
+}
