@@ -1,5 +1,6 @@
 // The page's state. The pond is saved in the browser, and is the same in every tab.
 import storage
+import widgets/dialog
 import widgets/toasts
 import ./rules/likeness { Verdict, judge }
 import ./rules/pond { Pond, closest, most_kept }
@@ -93,4 +94,28 @@ pub action breed() {
   open_tray(:brood)
   examine(closest(@current.brood).id)
   await sleep(emerging_time)
+}
+
+pub action ask_for_next_slate() {
+  skip if running
+
+  leaving = @current.slate
+  detail = "It has a new fossil and a new pond. This pond, its drawer and its logbook will go."
+  if await dialog.confirm(
+    "Split the next slate?",
+    detail: detail,
+    accept: "Split it",
+    decline: "Stay",
+  ) {
+    leave_slate(leaving)
+  }
+}
+
+// Another tab may have left this slate already, and then its new pond is kept.
+fn leave_slate(leaving: Int) {
+  change((edit it) => {
+    if it.slate == leaving { it = Pond(leaving + 1) }
+  })
+
+  @specimen_id = none
 }

@@ -1,0 +1,57 @@
+import test_tabs { css, open_tab, role, wait }
+import ../helpers { open_paired, path_of, raise }
+
+with test_tabs
+
+test "the logbook has each season's parents, water and closest wing, with the latest first" {
+  tab = open_paired()
+  tab.click("Logbook")
+  expect tab.is_visible("Raise a brood, and it will be written here.")
+  tab.click("Close")
+  raise(tab)
+  first = tab.texts(css(".overall b"))[0]
+  tab.click("Fern as mother")
+  tab.type("Food", "0")
+  tab.type("Warmth", "3")
+  raise(tab)
+  second = tab.texts(css(".overall b"))[0]
+  expect tab.texts(css(".standing b")) == [max(first, second)]
+  tab.click("Logbook")
+  expect tab.texts(css("tbody td"))
+    == ["2", "Fern × Alder", "scarce, 23 °C", second, "1", "Iris × Alder", "fair, 20 °C", first]
+}
+
+test "the rules can be read again in the middle of a game" {
+  tab = open_tab("/")
+  tab.click("Examine Iris")
+  tab.click("How to play")
+  expect tab.texts(css("dialog h3")) == ["Compare", "Pair", "Rear"]
+  tab.press("escape")
+  expect tab.count(role(:dialog)) == 0
+}
+
+test "the next slate clears the pond, but asks first" {
+  tab = open_paired()
+  fossil = path_of(tab, ".fossil .cells")
+  raise(tab)
+  tab.click("Next slate")
+  tab.click("Stay")
+  expect tab.texts(css(".nursery h2")) == ["Season 2"]
+  tab.click("Iris")
+  tab.click("Next slate")
+  tab.click("Split it")
+  expect tab.is_visible("Slate 2") and tab.texts(css(".nursery h2")) == ["Season 1"]
+  expect path_of(tab, ".fossil .cells") != fossil
+  expect tab.is_disabled("Raise a brood")
+}
+
+test "a question left open doesn't clear a slate that another tab has begun" {
+  (one, other) = (open_tab("/"), open_tab("/"))
+  one.click("Next slate")
+  other.click("Next slate")
+  other.click("Split it")
+  other.click("Iris as mother")
+  wait(1s)
+  one.click("Split it")
+  expect one.is_visible("Slate 2") and one.texts(css(".pair")) == ["Iris × choose a father"]
+}
