@@ -13,6 +13,7 @@
   --amber: #e8bb66;
   --close: #86cfa2;
   --far: #ef9478;
+  --pond-water: radial-gradient(ellipse at 45% 30%, #22595a, #0c2428 90%);
 }
 
 body { background: var(--night); }

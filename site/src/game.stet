@@ -2,6 +2,7 @@
 import storage
 import widgets/dialog
 import widgets/toasts
+import ./rules/dragonfly { Dragonfly }
 import ./rules/likeness { Verdict, judge }
 import ./rules/pond { Pond, closest, most_kept }
 import ./rules/traits { Youth }
@@ -42,6 +43,7 @@ pub table Lens | label: Str {
   overlay      | "Overlay"
   regions      | "Regions"
   wing         | "Wing"
+  alive        | "Alive"
   slate        | "Slate"
 }
 
@@ -89,12 +91,19 @@ pub action breed() {
   skip if running
 
   seed = Random.below(1_000_000_000)
+  was_revived = @current.is_revived()
   change((edit it) => it.breed(seed))
   if @current.brood.is_empty() { return }
   open_tray(:brood)
   examine(closest(@current.brood).id)
   await sleep(emerging_time)
+  if @current.is_revived() and not was_revived { @celebrated = @current.drawer.closest() }
 }
+
+// The dragonfly that has just brought the wing back.
+pub var celebrated: Dragonfly? = none
+
+pub fn end_celebration() { @celebrated = none }
 
 pub action ask_for_next_slate() {
   skip if running
@@ -116,6 +125,12 @@ fn leave_slate(leaving: Int) {
   change((edit it) => {
     if it.slate == leaving { it = Pond(leaving + 1) }
   })
+}
+
+// Ids start over with each slate, whichever tab splits it.
+task clear_the_table {
+  restart on @current.slate
 
   @specimen_id = none
+  @celebrated = none
 }

@@ -1,3 +1,5 @@
+import ./keeper
+
 fn paired(slate: Int) -> Pond {
   var pond = Pond(slate)
   pond.toggle_parent(0)
@@ -44,34 +46,13 @@ test "there's room to keep eight, and letting one go makes room for another" {
   expect ids(pond.kept) == [8, 10, 11, 12, 13, 14, 15, 16]
 }
 
-// This keeper has found the fossil's water, and chooses the pair whose traits are nearest its,
-// preferring one that still has all its alleles.
-fn play_season(edit pond: Pond) {
-  (living, goal) = (pond.brood + pond.drawer.attempts + pond.founders, copy pond.fossil.genome)
-  males = living.filter(one => one.sex() == :male)
-  pairs = living.filter(one => one.sex() == :female).flat_map(her => males.map(him => (her, him)))
-  (mother, father) = pairs.min_by(((her, him)) => {
-    (hers, his) = (her.origin.genome, him.origin.genome)
-    hers.distance(goal) + his.distance(goal) + 20 * lost_genes(goal, hers, his)
-  }) else panic("there's no pair")
-
-  if pond.mother != mother { pond.toggle_parent(mother.id) }
-  if pond.father != father { pond.toggle_parent(father.id) }
-  pond.set_water(copy pond.fossil.youth)
-  pond.breed(pond.seasons.size)
-}
-
-// How many of the fossil's alleles neither parent carries.
-fn lost_genes(fossil: Genome, one: Genome, other: Genome) -> Int {
-  genes.Gene.all.count(gene => {
-    wanted = fossil.pair(gene).from_mother
-    not one.pair(gene).has(wanted) and not other.pair(gene).has(wanted)
-  })
-}
-
 fn seasons_to_revive(slate: Int) -> Int {
   var pond = Pond(slate)
-  while not pond.is_revived() and pond.seasons.size < 50 { play_season(edit pond) }
+  while not pond.is_revived() and pond.seasons.size < 50 {
+    keeper.plan_season(edit pond)
+    pond.breed(pond.seasons.size)
+  }
+
   pond.seasons.size
 }
 

@@ -12,6 +12,7 @@
   box-shadow: 0 0 60px #ffe9b030;
 }
 .glass.lens-slate { background: radial-gradient(ellipse at 40% 30%, #33302a, #0d0f10 85%); box-shadow: none; }
+.glass.lens-alive { background: var(--pond-water); box-shadow: none; }
 svg { display: block; width: 100%; }
 
 .tracing { --ink: #2b6c9e; --fine-ink: #7fabc9; --stigma: #2b6c9e80; --membrane: #6fa6cc26; --fine: 40px; --bold: 150px; }

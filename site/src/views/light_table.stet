@@ -1,6 +1,8 @@
 import extra/zoomable { Zoomable }
 import ../game { Lens }
+import ../rules/dragonfly { Dragonfly }
 import ../rules/wing { Wing }
+import ./flight { Flight }
 import ./living_wing { LivingWing }
 import ./regions { RegionMap }
 import ./slate { Slate }
@@ -11,7 +13,13 @@ pub view LightTable() {
     <div class="glass lens-{game.lens.name}">
       <Zoomable label="Magnifier">
         <svg viewBox="-3500 -3000 59000 23000" role="img" aria-label={description()}>
-          <Picture/>
+          if game.lens != :slate
+              and game.specimen is some(one)
+              and game.specimen_wing is some(living) {
+            <Specimen one={one} living={living}/>
+          } else {
+            <Slate fossil={game.fossil} number={game.current.slate}/>
+          }
         </svg>
       </Zoomable>
     </div>
@@ -42,21 +50,18 @@ fn description() -> Text {
     :overlay => "{name}'s wing, laid over the fossil"
     :regions => "{name}'s wing, with each region coloured by its likeness"
     :wing => "{name}'s wing"
+    :alive => "{name}, flying over the pond"
     :slate => "The fossil wing in its slate"
   }
 }
 
-view Picture() {
-  if game.lens != :slate and game.specimen_wing is some(living) {
-    <Ruler/>
-    if game.lens != :wing { <g class="tracing"><WingArt wing={game.fossil}/></g> }
-    if game.lens == :regions {
-      <RegionMap wing={living}/>
-    } else {
-      <LivingWing key={game.specimen?.id else 0} wing={living}/>
-    }
-  } else {
-    <Slate fossil={game.fossil} number={game.current.slate}/>
+view Specimen(one: Dragonfly, living: Wing) {
+  if game.lens != :alive { <Ruler/> }
+  if game.lens is :overlay | :regions { <g class="tracing"><WingArt wing={game.fossil}/></g> }
+  match game.lens {
+    :alive => <Flight one={one} wing={living}/>
+    :regions => <RegionMap wing={living}/>
+    else => <LivingWing key={one.id} wing={living}/>
   }
 }
 

@@ -52,3 +52,10 @@ test "the views show the wing or the slate alone, and choosing a wing always sho
   tab.click("Examine Reed")
   expect tab.count(css(".living")) == 1 and tab.count(css(".tracing")) == 1
 }
+
+test "the living dragonfly flies on its own wing" {
+  tab = open_tab("/")
+  tab.click("Examine Moss")
+  tab.click("Alive")
+  expect path_of(tab, ".flier > g:first-child .cells") == path_of(tab, ".on-table .cells")
+}

@@ -1,0 +1,43 @@
+import test_tabs { css, role }
+import ../helpers { closed_loops, open_pond, path_of, raise }
+import ../rules/keeper { plan_season }
+import ../rules/pond { Pond }
+
+with test_tabs
+
+// A careful keeper's pond, with the pair chosen that's about to bring the wing back.
+fn on_the_brink() -> Pond {
+  var game_so_far = Pond(5)
+  for seed in 0..30 {
+    plan_season(edit game_so_far)
+    before = copy game_so_far
+    game_so_far.breed(seed)
+    if game_so_far.is_revived() { return before }
+  }
+
+  panic("the keeper never got there")
+}
+
+test "the first wing to reach 95% is celebrated, and only that one" {
+  set_time_limit(120s)
+  tab = open_pond(on_the_brink())
+  var season = ""
+  while tab.texts(css(".standing b"))[0] < "95" {
+    expect tab.count(role(:dialog)) == 0
+    season = tab.texts(css(".nursery h2"))[0].replace("Season ", "")
+    raise(tab)
+  }
+
+  (name, _) = tab.texts(css(".living-key"))[0].cut(',')
+  score = tab.texts(css(".standing b"))[0]
+  cells = closed_loops(path_of(tab, ".flier > g:first-child .cells"))
+  fossil_cells = closed_loops(path_of(tab, ".tracing .cells"))
+  expect tab.texts(css(".revival p")) == [
+    "After {season} seasons, {name} has the wing in the slate: "
+      + "{score} alike, with {cells} cells to the fossil's {fossil_cells}.",
+  ]
+  tab.click("Stay by the pond")
+  expect tab.has_text(css(".standing"), "flying again")
+  raise(tab)
+  expect tab.count(role(:dialog)) == 0
+}
