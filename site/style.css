@@ -21,3 +21,12 @@ body { background: var(--night); }
 .room { max-width: 104rem; margin: 0 auto; padding: 0.75rem 1.25rem 1.25rem; }
 
 h1, h2, h3 { font-family: var(--font-heading); font-weight: 400; letter-spacing: 0; }
+
+@media (max-width: 34rem) {
+  .room { padding-inline: 0.6rem; }
+}
+
+/* This keeps a focused control clear of the light table, where that sticks to the top. */
+@media (max-width: 58rem) and (min-height: 40rem) {
+  html { scroll-padding-top: min(39vw + 6rem, 22rem); }
+}

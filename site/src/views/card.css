@@ -22,3 +22,9 @@ svg { display: block; width: 100%; height: auto; --ink: #57290a; --fine-ink: #7d
   :global(.tray-brood) svg { animation: unfurl 900ms ease-out backwards; transform-origin: 3% 20%; }
 }
 @keyframes unfurl { from { opacity: 0; transform: scale(0.35, 0.1) rotate(18deg); } }
+
+@media (max-width: 34rem) {
+  .label { gap: 0.3rem; padding-inline-start: 0.35rem; }
+  .name { overflow: hidden; font-size: 0.88rem; text-overflow: ellipsis; }
+  .parent { padding-inline: 0.3rem; font-size: 0.75rem; }
+}

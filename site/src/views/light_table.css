@@ -28,3 +28,10 @@ svg { display: block; width: 100%; }
 .key::before { content: ""; display: inline-block; width: 1.1rem; margin-inline-end: 0.45rem; border-top: 3px solid; vertical-align: middle; }
 .fossil-key::before { color: #6aa9d8; }
 .living-key::before { color: #d0803a; }
+
+@media (max-width: 34rem) {
+  .light-table { padding: 0.35rem; }
+  .rail { justify-content: center; padding-inline: 0; font-size: 0.8rem; }
+  .rail .segmented { width: 100%; }
+  .segmented button { flex: 1; padding-inline: 0; }
+}

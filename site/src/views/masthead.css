@@ -6,3 +6,8 @@ h2 { font-size: 1.5rem; }
 progress { width: clamp(4rem, 10vw, 9rem); }
 .tools { display: flex; margin-inline-start: auto; }
 .leaflet { width: min(48rem, 94vw); max-width: none; }
+
+@media (max-width: 58rem) {
+  .masthead { justify-content: center; margin-bottom: 0.3rem; }
+  .tools { margin: 0; }
+}

@@ -29,7 +29,13 @@ view Parent(sex: Sex) {
 }
 
 view Name(one: Dragonfly) {
-  <button class="link" on.click={game.examine(one.id)}>{one.name()}</button>
+  // One from the starting pond is also found in its tray, where it can be chosen as a parent.
+  fn show() {
+    game.examine(one.id)
+    if one.season() == 0 { game.open_tray(:pond) }
+  }
+
+  <button class="link" on.click={show()}>{one.name()}</button>
 }
 
 view Water(water: Youth) {

@@ -47,7 +47,9 @@ test "a pair that lacks a gene is told who carries it" {
   tab.click("Moss as father")
   expect tab.texts(css(".lacks li"))
     == ["length, carried by Iris", "cells, carried by Willow, Alder, Tansy"]
+  raise(tab)
   tab.click("Willow")
+  expect tab.is_visible("Willow as mother")
   expect tab.texts(css(".report h2")) == ["Willow ♀"]
 }
 
