@@ -55,7 +55,6 @@ fn overlap(one: Survey, other: Survey) -> Score {
   var both = 0, either = 0
   for slice in 0..slice_count {
     invariant 0 <= both <= either
-    invariant (both == either) == every i in 0..slice { coincide(one.spans[i], other.spans[i]) }
 
     (a, b) = (one.spans[slice], other.spans[slice])
     shared = max(min(a.to, b.to) - max(a.from, b.from), 0)

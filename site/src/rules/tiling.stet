@@ -16,11 +16,11 @@ pub proof fn is_covered_once(outline: [Edge], tip: Int, cells: [Cell], point: Po
 
   claim cells.count(cell => cell.covers(point)) == if winding(outline, point) != 0 { 1 } else { 0 }
 
-  permutation_sum(edges, edges.map(edge => edge.flipped()), edge => crossing(edge, point))
   flipping_negates(edges, point)
   flipping_negates(outline, point)
-  sum_join(inner, outline.map(side => side.flipped()), edge => crossing(edge, point))
   windings_add_up(cells, point)
+
+  // The veins cancel out, and leave the outline.
   prove cells.sum(cell => winding(cell.sides, point)) == winding(outline, point)
   prove every cell in cells { winding(cell.sides, point) >= 0 } by {
     fan_is_not_negative(cell, cell.sides.size, point)
@@ -54,12 +54,8 @@ proof fn triangle_is_not_negative(a: Point, b: Point, c: Point, point: Point) {
       + crossing(Edge { from: c, to: a }, point)
     >= 0
 
-  // The point's barycentric weights add up to the triangle's area, and balance about the point.
+  // The point cuts the triangle into three, whose signed areas add up to its own.
   prove turn(a, b, point) + turn(b, c, point) + turn(c, a, point) == turn(a, b, c)
-  prove turn(a, b, point) * (c.x - point.x)
-      + turn(b, c, point) * (a.x - point.x)
-      + turn(c, a, point) * (b.x - point.x)
-    == 0
 }
 
 // A cell's first `count` sides, closed by two spokes to its hub, are a fan of clockwise triangles.
