@@ -3,7 +3,14 @@
 .rib { fill: none; stroke: #4a8350; stroke-width: 0.016px; }
 .petal { fill: #f8e9ea; stroke: #dba9b6; stroke-width: 50px; }
 
-.flier { --ink: #f7ecd0; --fine-ink: #e5e6d0; --membrane: #d8f3ee2e; --stigma: #e8a93e; --fine: 75px; --bold: 190px; }
+.flier {
+  --ink: #f7ecd0;
+  --fine-ink: #e5e6d0;
+  --membrane: #d8f3ee2e;
+  --stigma: #e8a93e;
+  --fine: 75px;
+  --bold: 190px;
+}
 .shell { stroke: #101a1c; stroke-width: 0.2px; }
 .marking { fill: #101a1ccc; }
 .leg, .stripe { fill: none; stroke-width: 0.55px; stroke-linecap: round; stroke-linejoin: round; }

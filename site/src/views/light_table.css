@@ -11,21 +11,44 @@
   background: radial-gradient(ellipse at 50% 45%, #fffdf4 35%, #f5ead0 80%, #e6d5ae);
   box-shadow: 0 0 60px #ffe9b030;
 }
-.glass.lens-slate { background: radial-gradient(ellipse at 40% 30%, #33302a, #0d0f10 85%); box-shadow: none; }
+.glass.lens-slate {
+  background: radial-gradient(ellipse at 40% 30%, #33302a, #0d0f10 85%);
+  box-shadow: none;
+}
 .glass.lens-alive { background: var(--pond-water); box-shadow: none; }
 svg { display: block; width: 100%; }
 
-.tracing { --ink: #2b6c9e; --fine-ink: #7fabc9; --stigma: #2b6c9e80; --membrane: #6fa6cc26; --fine: 40px; --bold: 150px; }
+.tracing {
+  --ink: #2b6c9e;
+  --fine-ink: #7fabc9;
+  --stigma: #2b6c9e80;
+  --membrane: #6fa6cc26;
+  --fine: 40px;
+  --bold: 150px;
+}
 .lens-regions .tracing { --fine-ink: none; --stigma: none; }
 .lens-wing { --sheen: 0.8; }
 
 .ruler path { stroke: #9c8c68; stroke-width: 45px; }
 .ruler text { fill: #76683f; font-size: 680px; text-anchor: middle; }
 
-.rail { display: flex; flex-wrap: wrap; align-items: center; gap: 0.35rem 1.1rem; padding: 0.5rem 0 0 0.3rem; }
+.rail {
+  display: flex;
+  flex-wrap: wrap;
+  align-items: center;
+  gap: 0.35rem 1.1rem;
+  padding: 0.5rem 0 0 0.3rem;
+}
 .rail .segmented { margin-inline-start: auto; }
 .key { margin: 0; font-variant-numeric: tabular-nums; }
-.key::before { content: ""; display: inline-block; width: 1.1rem; margin-inline-end: 0.45rem; border-top: 3px solid; vertical-align: middle; }
+.key::before {
+  content: "";
+  display: inline-block;
+  width: 1.1rem;
+  margin-inline-end: 0.45rem;
+  border-top: 3px solid;
+  vertical-align: middle;
+}
 .fossil-key::before { color: #6aa9d8; }
 .living-key::before { color: #d0803a; }
 

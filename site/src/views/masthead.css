@@ -1,7 +1,20 @@
-.masthead { display: flex; flex-wrap: wrap; align-items: center; gap: 0.2rem 1.6rem; margin-bottom: 0.7rem; }
+.masthead {
+  display: flex;
+  flex-wrap: wrap;
+  align-items: center;
+  gap: 0.2rem 1.6rem;
+  margin-bottom: 0.7rem;
+}
 h1 { margin: 0; color: var(--paper); font-size: 1.75rem; }
 h2 { font-size: 1.5rem; }
-.standing { display: flex; align-items: center; gap: 0.7rem; margin: 0; color: var(--muted-foreground); white-space: nowrap; }
+.standing {
+  display: flex;
+  align-items: center;
+  gap: 0.7rem;
+  margin: 0;
+  color: var(--muted-foreground);
+  white-space: nowrap;
+}
 .standing b { color: var(--amber); }
 progress { width: clamp(4rem, 10vw, 9rem); }
 .tools { display: flex; margin-inline-start: auto; }

@@ -8,7 +8,13 @@
     repeating-radial-gradient(ellipse at 88% 0, #0000 0 26px, #ffffff07 27px 28px),
     linear-gradient(#173431, #112224);
 }
-header { display: flex; flex-wrap: wrap; justify-content: space-between; align-items: baseline; gap: 0 1rem; }
+header {
+  display: flex;
+  flex-wrap: wrap;
+  justify-content: space-between;
+  align-items: baseline;
+  gap: 0 1rem;
+}
 h2 { margin: 0; color: var(--paper); font-size: 1.25rem; }
 .pair { margin: 0; color: #a9c2bd; font: 1.1rem var(--font-heading); }
 .link { font: inherit; }

@@ -10,8 +10,20 @@ p { margin: 0; }
 .story { padding: 0.6rem 0.6rem 0; }
 .story h2 { font-size: 1.9rem; font-style: italic; }
 .lead { max-width: 44rem; margin: 0.5rem 0 1.3rem; font: 1.15rem/1.5 var(--font-heading); }
-ol { display: grid; grid-template-columns: repeat(auto-fit, minmax(12rem, 1fr)); gap: 1rem 1.6rem; margin: 0; padding: 0; list-style: none; }
-li { padding-top: 0.6rem; border-top: 1px solid var(--seam); color: var(--muted-foreground); counter-increment: step; }
+ol {
+  display: grid;
+  grid-template-columns: repeat(auto-fit, minmax(12rem, 1fr));
+  gap: 1rem 1.6rem;
+  margin: 0;
+  padding: 0;
+  list-style: none;
+}
+li {
+  padding-top: 0.6rem;
+  border-top: 1px solid var(--seam);
+  color: var(--muted-foreground);
+  counter-increment: step;
+}
 h3 { margin: 0 0 0.2rem; color: var(--amber); font-size: 1.2rem; }
 h3::before { content: counter(step) ". "; }
 

@@ -31,21 +31,25 @@ pub view Story() {
   <div class="story">
     <h2>"The slate split, and there it lay."</h2>
     <p class="lead">
-      "No such wing has flown for ages, yet every gene that made it is still scattered through your pond. "
+      "No such wing has flown for ages, yet every gene that made it is still "
+      "scattered through your pond. "
       "Gather them into one dragonfly, with a likeness of {revival / 10}%, and it will fly again."
     </p>
     <ol>
       <li>
         <h3>"Compare"</h3>
-        "Pick any shed wing to lay it over the fossil. Each of its six regions is judged on its shape and the spacing of its cells."
+        "Pick any shed wing to lay it over the fossil. Each of its six regions is "
+        "judged on its shape and the spacing of its cells."
       </li>
       <li>
         <h3>"Pair"</h3>
-        "Choose a mother and a father. Each has two copies of every gene and passes on one, so look for a pair that mend each other's faults."
+        "Choose a mother and a father. Each has two copies of every gene and "
+        "passes on one, so look for a pair that mend each other's faults."
       </li>
       <li>
         <h3>"Rear"</h3>
-        "Set the food and warmth that the nymphs grow up in. Those alter the fine mesh, which grows afresh in every wing."
+        "Set the food and warmth that the nymphs grow up in. Those alter the fine "
+        "mesh, which grows afresh in every wing."
       </li>
     </ol>
   </div>

@@ -1,8 +1,24 @@
-.traits { display: grid; grid-template-columns: repeat(auto-fit, minmax(15.5rem, 1fr)); gap: 0.5rem; }
+.traits {
+  display: grid;
+  grid-template-columns: repeat(auto-fit, minmax(15.5rem, 1fr));
+  gap: 0.5rem;
+}
 .group { padding: 0.45rem 0.6rem; border-radius: 8px; background: var(--bench); }
 h3 { margin: 0 0 0.1rem; font-size: 1rem; }
-.trait { display: grid; grid-template-columns: 3.3rem 4.25rem 1fr; align-items: center; gap: 0.3rem; min-height: 1.6rem; font-size: 0.82rem; }
-.trait-name { text-transform: capitalize; text-decoration: underline dotted #5d6b70; text-underline-offset: 3px; cursor: help; }
+.trait {
+  display: grid;
+  grid-template-columns: 3.3rem 4.25rem 1fr;
+  align-items: center;
+  gap: 0.3rem;
+  min-height: 1.6rem;
+  font-size: 0.82rem;
+}
+.trait-name {
+  text-transform: capitalize;
+  text-decoration: underline dotted #5d6b70;
+  text-underline-offset: 3px;
+  cursor: help;
+}
 small { color: var(--muted-foreground); font-size: 0.72rem; text-align: center; }
 .remark { text-align: end; }
 .legend { margin: 0; color: var(--muted-foreground); font-size: 0.75rem; }

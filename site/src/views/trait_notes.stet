@@ -32,7 +32,8 @@ pub view TraitNotes(origin: Origin) {
     }
   </div>
   <p class="legend">
-    "The two beads are this dragonfly's copies of a gene, and the trait falls midway between them. The blue band is the fossil's."
+    "The two beads are this dragonfly's copies of a gene, and the trait falls "
+    "midway between them. The blue band is the fossil's."
   </p>
 }
 

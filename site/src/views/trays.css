@@ -1,4 +1,11 @@
-.tray { display: grid; grid-template-columns: repeat(2, minmax(0, 1fr)); gap: 0.55rem; margin: 0 -3px; padding: 3px; list-style: none; }
+.tray {
+  display: grid;
+  grid-template-columns: repeat(2, minmax(0, 1fr));
+  gap: 0.55rem;
+  margin: 0 -3px;
+  padding: 3px;
+  list-style: none;
+}
 .trays :global([role="tabpanel"]) { margin: 0; padding: 0; }
 .trays :global([role="tab"]) { font: 1.1rem var(--font-heading); }
 .caption { margin: 0.35rem 0 0.25rem; color: var(--muted-foreground); font-size: 0.78rem; }

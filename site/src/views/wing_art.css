@@ -1,4 +1,8 @@
 path { stroke-linejoin: round; stroke-linecap: round; }
-.cells { fill: var(--membrane, none); stroke: var(--fine-ink, var(--ink)); stroke-width: var(--fine, 50px); }
+.cells {
+  fill: var(--membrane, none);
+  stroke: var(--fine-ink, var(--ink));
+  stroke-width: var(--fine, 50px);
+}
 .stigma { fill: var(--stigma, var(--ink)); }
 .veins { fill: none; stroke: var(--ink); stroke-width: var(--bold, 130px); }
