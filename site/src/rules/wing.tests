@@ -14,6 +14,10 @@ fn expect_whole(wing: Wing) {
   expect wing.cell_count() == holes(wing)
   expect wing.mesh.cells.sum(cell => double_area(cell.sides)) == double_area(wing.mesh.outline)
   expect Region.all.all(region => wing.count_in(region) >= 3)
+
+  // The main veins are drawn from the frame, so they must follow the cells' borders.
+  corners = Set.of(wing.mesh.cells.flat_map(cell => cell.sides.map(side => side.from)))
+  expect (wing.frame.veins.flatten() + wing.frame.outline).all(point => corners.has(point))
 }
 
 test "any wing's cells fill its area exactly, and are as many as it says" (
