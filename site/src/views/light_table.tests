@@ -59,3 +59,11 @@ test "the living dragonfly flies on its own wing" {
   tab.click("Alive")
   expect path_of(tab, ".flier > g:first-child .cells") == path_of(tab, ".on-table .cells")
 }
+
+test "a wing is drawn with its outline and nine main veins, and a card with the fossil's outline" {
+  tab = open_tab("/")
+  outline = grow(Pond(1).fossil).mesh.outline
+  lines = read_rings(path_of(tab, ".fossil .veins"))
+  expect lines.size == 10 and lines[0] == outline
+  expect read_ring(path_of(tab, ".slide:last-child .outline")) == outline
+}

@@ -55,3 +55,10 @@ test "a question left open doesn't clear a slate that another tab has begun" {
   one.click("Split it")
   expect one.is_visible("Slate 2") and one.texts(css(".pair")) == ["Iris × choose a father"]
 }
+
+test "the standing starts at the closest wing in the pond" {
+  tab = open_tab("/")
+  expect tab.texts(css(".tray .score")).max() == "64.6%"
+  expect tab.is_visible("Closest 64.6%, goal 95%")
+  expect tab.attribute(css("progress"), "value") == "646"
+}

@@ -42,3 +42,13 @@ test "the map of regions agrees with their list" {
   drawn = List.filled_by(6, i => closed_loops(path_of(tab, ".patch:nth-of-type({i + 1})")))
   expect drawn == figures(tab, ".regions .count")
 }
+
+test "each region is named, and has a bar as long as its likeness" {
+  tab = open_tab("/")
+  tab.click("Examine Reed")
+  expect tab.texts(css(".regions h3")).join(", ")
+    == "Leading edge, Tip, Outer field, Middle field, Inner field, Heel"
+  for i, total in figures(tab, ".regions .total") {
+    expect tab.attribute(css(".regions li:nth-child({i + 1}) rect"), "width") == "{total}"
+  }
+}

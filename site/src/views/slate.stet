@@ -13,7 +13,6 @@ const cracks = """
   M-600,16400 900,15300 1200,13900
   """
 
-
 // The fossil in its stone, to go inside an <svg>. The slate's number seeds the stone's grain.
 pub view Slate(fossil: Wing, number: Int) {
   <filter id="cleft" x="0" y="0" width="1" height="1" color-interpolation-filters="sRGB">
