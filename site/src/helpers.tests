@@ -10,6 +10,11 @@ pub fn open_pond(saved: Pond) -> BrowserTab {
   tab
 }
 
+pub fn saved_pond(tab: BrowserTab) -> Pond {
+  text = tab.stored(:local, "pond") else panic("nothing is saved")
+  json.try_decode<Pond>(text) else panic("the save can't be read")
+}
+
 pub fn path_of(tab: BrowserTab, selector: Str) -> Text {
   tab.attribute(css(selector), "d") else panic("there's no such path")
 }

@@ -46,6 +46,29 @@ test "there's room to keep eight, and letting one go makes room for another" {
   expect ids(pond.kept) == [8, 10, 11, 12, 13, 14, 15, 16]
 }
 
+test "each mesh in a game grows afresh, even for twins in the same water" {
+  var pond = paired(each(1, 56))
+  var origins = [pond.fossil] + pond.founders.map(one => one.origin)
+  for seed in 0..3 {
+    pond.breed(seed)
+    origins += pond.brood.map(young => young.origin)
+  }
+
+  // With the fossil's genes and water, only chance is left to tell their meshes apart.
+  meshes = origins.map(origin => grow(Origin { ..pond.fossil, seed: origin.seed }).mesh)
+  expect Set.of(meshes.map(mesh => mesh.cells.map(cell => cell.hub))).size == 1 + 8 + 3 * 8
+}
+
+test "brothers and sisters draw their genes separately, in each season" {
+  var pond = paired(1), young = List<Genome>()
+  for seed in 0..2 {
+    pond.breed(seed)
+    young += genomes(pond.brood)
+  }
+
+  expect Set.of(young).size == 16
+}
+
 fn seasons_to_revive(slate: Int) -> Int {
   var pond = Pond(slate)
   while not pond.is_revived() and pond.seasons.size < 50 {

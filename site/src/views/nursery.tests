@@ -1,5 +1,5 @@
-import test_tabs { css, open_tab, wait }
-import ../helpers { open_paired, open_pond, raise }
+import test_tabs { BrowserTab, css, open_tab, wait }
+import ../helpers { open_paired, open_pond, raise, saved_pond }
 import ../rules/pond { Pond }
 
 with test_tabs
@@ -32,6 +32,18 @@ test "a brood grows up in the chosen water, and its closest wing goes on the tab
   tab.type("Warmth", "4")
   expect tab.texts(css(".history"))
     == ["Season 1, from Iris and Alder. Grew up at 14 °C on rich food."]
+}
+
+fn raised_seeds(tab: BrowserTab) -> List<Int> {
+  raise(tab)
+  saved_pond(tab).brood.map(young => young.origin.seed)
+}
+
+test "the same pair has a new brood each season, and again if a season is played over" {
+  tab = open_paired()
+  start = saved_pond(tab)
+  seeds = raised_seeds(tab) + raised_seeds(tab) + raised_seeds(open_pond(start))
+  expect Set.of(seeds).size == 3 * 8
 }
 
 test "a double click raises just one brood" {
