@@ -27,6 +27,19 @@ test "a saved pond is set aside if it no longer has the fossil's genes" {
   }
 }
 
+// This was saved before ponds were held to most of their claims. If the test fails after a change
+// to how wings grow or are judged, that change would cost players their games.
+const first_release: [u8] = embed "golden/first_release.json"
+
+test "a game that the first release saved can be played on" {
+  tab = open_blank_tab()
+  tab.store(:local, "pond", first_release.utf8_lossy())
+  tab.visit("/")
+  expect tab.is_visible("Slate 2") and tab.is_visible("Closest 66.6%, goal 95%")
+  raise(tab)
+  expect tab.texts(css(".nursery h2")) == ["Season 5"]
+}
+
 test "no run of clicks breaks the page" {
   set_time_limit(120s)
   open_paired().run_random_steps(120)

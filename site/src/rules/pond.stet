@@ -26,10 +26,26 @@ pub type Pond {
   pub readonly water: Youth = Youth {},
   pub readonly seasons: List<Season> = [],
 }
+  // The starting pond has the ids 0 to 7, and someone of each sex to breed from.
+  claim @founders.size == 8 and every id in 0..8 { @founders[id].id == id }
+  claim @founders.any(one => one.sex() == :female) and @founders.any(one => one.sex() == :male)
+  // The mother is always a female, and the father a male.
+  claim if @mother is some(mother) { mother.sex() == :female }
+  claim if @father is some(father) { father.sex() == :male }
   // Every fossil is grown from genes that are present in the starting pond.
   claim @fossil.genome.is_drawn_from(genomes(@founders))
+  // The latest brood has the next eight ids.
+  claim @brood.size == if @seasons.is_empty() { 0 } else { 8 }
+  claim every place, young in @brood { young.id == 8 * @seasons.size + place }
+  claim @kept.size <= 8
   // The drawer misses no record.
-  claim every young in @brood { young.likeness <= @drawer.closest().likeness }
+  claim every one in @alive() { one.likeness <= @drawer.closest().likeness }
+  claim every season in @seasons { season.best <= @drawer.closest().likeness }
+  // No two share an id, and the next brood's ids are free.
+  claim every one in @alive() { one.season() <= @seasons.size }
+  claim every one in @alive() {
+    every other in @alive() { one.id != other.id or one == other }
+  }
   // The keeper can't lose the fossil, a gene of the starting pond, or a wing from the drawer.
   claim every method {
     @fossil == old @fossil
@@ -43,6 +59,8 @@ fn genomes(dragonflies: [Dragonfly]) -> List<Genome> { dragonflies.map(one => on
 
 // A slate's number decides its fossil and its starting pond.
 pub fn Pond.new(slate: Int) -> Pond {
+  claim result.slate == slate and result.seasons.is_empty()
+
   var rng = random.new(slate)
   wild = List.filled_by(brood_size, _ => wild_genome(edit rng))
   youth = Youth { food: 1 + rng.below(3), warmth: rng.below(5) }
@@ -50,6 +68,8 @@ pub fn Pond.new(slate: Int) -> Pond {
   wing = grow(fossil)
   var founders = List<Dragonfly>()
   for id, genome in wild {
+    invariant genomes(founders) == wild[..id]
+
     founders.push(emerge(id, reared(genome, Youth {}, edit rng), wing))
   }
 
@@ -85,8 +105,20 @@ pub fn closest(dragonflies: [Dragonfly]) -> Dragonfly {
   dragonflies.max_by(one => one.likeness) else panic("there's nobody to choose from")
 }
 
+// Every dragonfly that the pond holds, wherever it is. Some are listed more than once.
+spec fn Pond.alive(self) -> [Dragonfly] {
+  @founders + @kept + @brood + @drawer.attempts + listed(@mother) + listed(@father)
+}
+
+spec fn listed(parent: Dragonfly?) -> [Dragonfly] {
+  if parent is some(one) { [one] } else { [] }
+}
+
 // Whoever is found here is alive, and can be a parent.
 pub fn Pond.find(self, id: Int) -> Dragonfly? {
+  claim (result is none) == every one in @alive() { one.id != id }
+  claim if result is some(found) { found.id == id and @alive().has(found) }
+
   parents = Sex.all.filter_map(sex => @parent(sex))
   everyone = @founders + @kept + @brood + @drawer.attempts + parents
   try everyone.first_where(one => one.id == id)
@@ -98,7 +130,12 @@ pub fn Pond.parent(self, sex: Sex) -> Dragonfly? {
 
 pub fn Pond.is_kept(self, id: Int) -> Bool { @kept.any(one => one.id == id) }
 
-pub fn Pond.is_revived(self) -> Bool { @drawer.closest().likeness >= revival }
+pub fn Pond.is_revived(self) -> Bool {
+  // The goal is written out, so that a slip in `revival` can't move it.
+  claim result == any one in @alive() { one.likeness >= 950 }
+
+  @drawer.closest().likeness >= revival
+}
 
 // Makes a dragonfly the mother or the father, or lets it off if it's that already.
 pub fn Pond.toggle_parent(edit self, id: Int) {

@@ -1,4 +1,5 @@
 import ./keeper
+import ./samples { middling }
 
 fn paired(slate: Int) -> Pond {
   var pond = Pond(slate)
@@ -12,6 +13,53 @@ fn ids(dragonflies: [Dragonfly]) -> List<Int> { dragonflies.map(one => Int(one.i
 test "a slate is the same for everyone, and unlike the next" {
   expect Pond(1) == Pond(1)
   expect Pond(1).fossil.genome != Pond(2).fossil.genome
+}
+
+test "a slate starts with four females and four males, far from the goal" {
+  pond = Pond(each(1, 5, 6, 56, 1_000_000))
+  expect ids(pond.founders) == [0, 1, 2, 3, 4, 5, 6, 7]
+  expect pond.founders.count(one => one.sex() == :female) == 4
+  expect pond.drawer.attempts == [closest(pond.founders)] and not pond.is_revived()
+}
+
+// The pond's JSON, with one dragonfly changed wherever it's listed.
+fn altered(pond: Pond, one: Dragonfly, into: Dragonfly) -> Text {
+  json.encode(pond).replace(json.encode(one), json.encode(into))
+}
+
+fn is_read(text: Str) -> Bool { json.try_decode<Pond>(text) is not none }
+
+test "95.0% wins, and 94.9% doesn't" {
+  pond = Pond(1)
+  best = pond.drawer.closest()
+  for (likeness, wins) in [(949, false), (950, true)] {
+    expect json.decode<Pond>(altered(pond, best, Dragonfly { ..best, likeness })).is_revived()
+      == wins
+  }
+}
+
+test "a pond isn't read if it has lost one of the fossil's genes" {
+  pond = Pond(4)
+
+  // Iris is the only carrier of the gene for a long wing.
+  for (one, is_spare) in [(pond.founders[0], false), (pond.founders[1], true)] {
+    plain = Dragonfly { ..one, origin: Origin { ..one.origin, genome: middling() } }
+    expect is_read(altered(pond, one, plain)) == is_spare
+  }
+}
+
+test "a pond isn't read if its ids, its parents or its records are at odds" {
+  var pond = paired(2)
+  pond.breed(1)
+  expect pond.toggle_kept(9)
+  (text, iris, rush) = (json.encode(pond), pond.founders[0], pond.brood[1])
+  expect is_read(text)
+  expect not is_read(altered(pond, iris, Dragonfly { ..iris, likeness: 999 }))
+  expect not is_read(altered(pond, rush, Dragonfly { ..rush, id: 11 }))
+  expect not is_read(text.replace(`"kept":[{"id":9,`, `"kept":[{"id":11,`))
+  expect not is_read(text.replace(`"kept":[{"id":9,`, `"kept":[{"id":17,`))
+  expect not is_read(text.replace(json.encode(iris) + `,"father"`, json.encode(rush) + `,"father"`))
+  expect not is_read(text.replace(`"best":` + "{pond.seasons[0].best}", `"best":999`))
 }
 
 test "a second female replaces the first as mother, and choosing her again lets her off" {
