@@ -17,8 +17,14 @@ pub Dragonfly is Json
 
 pub fn emerge(id: Size, origin: Origin, fossil: Wing) -> Dragonfly {
   claim result.id == id and result.origin == origin
+  claim result.is_scored_against(fossil)
 
   Dragonfly { id, origin, likeness: overall(judge(grow(origin), fossil)) }
+}
+
+// Whether the score on its card is what its own wing earns, laid over this fossil.
+pub fn Dragonfly.is_scored_against(self, fossil: Wing) -> Bool {
+  @likeness == overall(judge(grow(@origin), fossil))
 }
 
 pub fn Dragonfly.sex(self) -> Sex {

@@ -52,6 +52,12 @@ pub type Pond {
       and @founders == old @founders
       and @drawer.attempts.starts_with(old @drawer.attempts)
   }
+  // Whoever comes into the pond is scored against its fossil, and no score changes afterward.
+  claim every method {
+    every one in @alive() {
+      (old self).alive().has(one) or one.is_scored_against(grow(@fossil))
+    }
+  }
 
 pub Pond is Json
 
@@ -60,6 +66,7 @@ fn genomes(dragonflies: [Dragonfly]) -> List<Genome> { dragonflies.map(one => on
 // A slate's number decides its fossil and its starting pond.
 pub fn Pond.new(slate: Int) -> Pond {
   claim result.slate == slate and result.seasons.is_empty()
+  claim every one in result.alive() { one.is_scored_against(grow(result.fossil)) }
 
   var rng = random.new(slate)
   wild = List.filled_by(brood_size, _ => wild_genome(edit rng))

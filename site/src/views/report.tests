@@ -1,5 +1,5 @@
 import test_tabs { BrowserTab, css, open_tab }
-import ../helpers { closed_loops, path_of }
+import ../helpers { closed_loops, open_paired, path_of, raise }
 import ../rules/likeness { judge }
 import ../rules/pond { Pond }
 import ../rules/wing { grow }
@@ -32,6 +32,17 @@ test "the regions' figures add up to the wing's" {
   expect figures(tab, ".overall b") == [totals.sum() / 6]
   expect figures(tab, ".on-table .score") == [totals.sum() / 6]
   expect figures(tab, ".regions .count").sum() == tab.count(css(".living .cell"))
+}
+
+test "each bred wing's score is the mean of the regions that the page shows for it" {
+  tab = open_paired()
+  raise(tab)
+  for name in "Lily Rush Fern Tarn Myrtle Sedge Mint Heron".words() {
+    tab.click("Examine {name}")
+    mean = figures(tab, ".regions .total").sum() / 6
+    expect figures(tab, ".overall b") == [mean] and figures(tab, ".on-table .score") == [mean]
+    expect figures(tab, ".regions .count").sum() == tab.count(css(".living .cell"))
+  }
 }
 
 test "the map of regions agrees with their list" {
