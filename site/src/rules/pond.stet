@@ -46,11 +46,14 @@ pub type Pond {
   claim every one in @alive() {
     every other in @alive() { one.id != other.id or one == other }
   }
-  // The keeper can't lose the fossil, a gene of the starting pond, or a wing from the drawer.
+  // The keeper can't lose the fossil, a gene of the starting pond, a wing from the drawer, or a
+  // line of the logbook.
   claim every method {
-    @fossil == old @fossil
+    @slate == old @slate
+      and @fossil == old @fossil
       and @founders == old @founders
       and @drawer.attempts.starts_with(old @drawer.attempts)
+      and @seasons.starts_with(old @seasons)
   }
   // Whoever comes into the pond is scored against its fossil, and no score changes afterward.
   claim every method {
@@ -146,6 +149,17 @@ pub fn Pond.is_revived(self) -> Bool {
 
 // Makes a dragonfly the mother or the father, or lets it off if it's that already.
 pub fn Pond.toggle_parent(edit self, id: Int) {
+  claim identical(self, Pond { ..old self, mother: @mother, father: @father })
+
+  // Anyone alive can be chosen, and the other parent stays.
+  claim every one in (old self).alive() {
+    if one.id == id and one.sex() == :female {
+      @father == old @father and if old @mother == one { @mother is none } else { @mother == one }
+    } else if one.id == id {
+      @mother == old @mother and if old @father == one { @father is none } else { @father == one }
+    }
+  }
+
   chosen = @find(id) else return
   parent = if @parent(chosen.sex()) == chosen { none } else { some(chosen) }
   if chosen.sex() == :female { @mother = parent } else { @father = parent }
@@ -153,6 +167,13 @@ pub fn Pond.toggle_parent(edit self, id: Int) {
 
 // Keeps a dragonfly beyond its season, or lets it go. Returns false if there's no room for it.
 pub fn Pond.toggle_kept(edit self, id: Int) -> Bool {
+  claim identical(self, Pond { ..old self, kept: @kept })
+  claim result == (old @is_kept(id) or old @kept.size < 8)
+  claim every one in old @kept { @kept.has(one) == (one.id != id) }
+  claim every one in (old self).alive() {
+    if one.id == id and one.season() > 0 and result { @kept.has(one) != old @is_kept(id) }
+  }
+
   if @is_kept(id) {
     @kept.retain(one => one.id != id)
   } else if @kept.size >= most_kept {
@@ -164,10 +185,16 @@ pub fn Pond.toggle_kept(edit self, id: Int) -> Bool {
   true
 }
 
-pub fn Pond.set_water(edit self, water: Youth) { @water = water }
+pub fn Pond.set_water(edit self, water: Youth) {
+  claim identical(self, Pond { ..old self, water })
+
+  @water = water
+}
 
 // The chosen pair's young take the place of the last brood.
 pub fn Pond.breed(edit self, seed: Int) {
+  claim @mother == old @mother and @father == old @father
+  claim @water == old @water and @kept == old @kept
   claim if @mother is some(mother) and @father is some(father) {
     @brood.size == brood_size and every young in @brood {
       young.origin.genome.is_child_of(mother.origin.genome, father.origin.genome)
@@ -175,6 +202,17 @@ pub fn Pond.breed(edit self, seed: Int) {
     }
   } else {
     identical(self, old self)
+  }
+
+  // The logbook gets a true line, and the drawer gets the brood's best just if that's a record.
+  claim if @mother is some(mother) and @father is some(father) {
+    any best in @brood {
+      line = Season { mother: mother.id, father: father.id, water: @water, best: best.likeness }
+      is_record = best.likeness > old @drawer.closest().likeness
+      @brood.all(young => young.likeness <= best.likeness)
+        and @seasons == old @seasons + [line]
+        and @drawer.attempts == old @drawer.attempts + if is_record { [best] } else { [] }
+    }
   }
 
   mother = @mother else return
