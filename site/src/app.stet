@@ -2,12 +2,17 @@ import widgets/dialog
 import widgets/toasts
 import widgets/tooltips
 import ./game
+import ./rules/pond
 import ./views/light_table { LightTable }
 import ./views/masthead { Masthead }
 import ./views/nursery { Nursery }
 import ./views/report { Report }
 import ./views/revival { Revival }
 import ./views/trays { Trays }
+
+// A game is only given up after the player has agreed to it.
+claim before game.leave_slate(_) { dialog.confirm returned true }
+claim never uses pond.Pond.new except [game.leave_slate, game.starting_pond]
 
 view Page() {
   <div class="room dark">

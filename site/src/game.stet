@@ -10,9 +10,11 @@ import ./rules/wing { grow }
 
 const first_slate = 1
 
+fn starting_pond() -> Pond { Pond(first_slate) }
+
 // The slot has no default pond, since growing one would slow every visit.
 live saved = storage.slot<Pond?>("pond", none)
-pub live current = @saved.value else Pond(first_slate)
+pub live current = @saved.value else starting_pond()
 
 fn change<R: Owned>(make_change: pure fn(edit Pond) -> R) -> R {
   unsaved = copy @current
