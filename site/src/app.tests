@@ -1,7 +1,8 @@
 import json
 import test_tabs { css, open_blank_tab, open_tab }
-import ./helpers { open_paired, raise }
+import ./helpers { open_paired, open_pond, raise, saved_pond }
 import ./rules/pond { Pond }
+import ./rules/save
 
 with test_tabs
 
@@ -25,6 +26,22 @@ test "a saved pond is set aside if it no longer has the fossil's genes" {
     tab.visit("/")
     expect tab.is_visible(slate)
   }
+}
+
+test "a saved pond is set aside if a score isn't its wing's" {
+  tab = open_pond(Pond(2))
+  tab.click("Iris as mother")
+  saved = tab.stored(:local, "pond") else ""
+  expect saved == save.write(saved_pond(tab))
+  tab.reload()
+  expect tab.is_visible("Slate 2") and tab.texts(css(".tray .score"))[0] == "43.7%"
+
+  altered = saved.replace(`"likeness":437`, `"likeness":` + each("999", "438"))
+  tab.store(:local, "pond", altered)
+  tab.reload()
+  expect tab.is_visible("Slate 1")
+  tab.click("Iris as mother")
+  expect tab.stored(:local, "pond.unread") == altered
 }
 
 // This was saved before ponds were held to most of their claims. If the test fails after a change

@@ -5,6 +5,7 @@ import widgets/toasts
 import ./rules/dragonfly { Dragonfly }
 import ./rules/likeness { Verdict, judge }
 import ./rules/pond { Pond, closest, most_kept }
+import ./rules/save
 import ./rules/traits { Youth }
 import ./rules/wing { grow }
 
@@ -13,7 +14,7 @@ const first_slate = 1
 fn starting_pond() -> Pond { Pond(first_slate) }
 
 // The slot has no default pond, since growing one would slow every visit.
-live saved = storage.slot<Pond?>("pond", none)
+live saved = storage.slot<Pond?>("pond", none, from_text: save.read, to_text: save.write)
 pub live current = @saved.value else starting_pond()
 
 fn change<R: Owned>(make_change: pure fn(edit Pond) -> R) -> R {

@@ -129,9 +129,20 @@ pub fn Pond.find(self, id: Int) -> Dragonfly? {
   claim (result is none) == every one in @alive() { one.id != id }
   claim if result is some(found) { found.id == id and @alive().has(found) }
 
+  try @everyone().first_where(one => one.id == id)
+}
+
+fn Pond.everyone(self) -> List<Dragonfly> {
   parents = Sex.all.filter_map(sex => @parent(sex))
-  everyone = @founders + @kept + @brood + @drawer.attempts + parents
-  try everyone.first_where(one => one.id == id)
+  @founders + @kept + @brood + @drawer.attempts + parents
+}
+
+// This grows every wing again, so it's slow.
+pub fn Pond.has_true_scores(self) -> Bool {
+  claim result == every one in @alive() { one.is_scored_against(grow(@fossil)) }
+
+  fossil = grow(@fossil)
+  Set.of(@everyone()).all(one => one.is_scored_against(fossil))
 }
 
 pub fn Pond.parent(self, sex: Sex) -> Dragonfly? {
