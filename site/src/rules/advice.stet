@@ -6,6 +6,10 @@ import ./traits { Origin, Trait }
 
 // How many steps a trait is above the fossil's. Half a step of cell size, from food, counts as one.
 pub fn excess(of: Trait, living: Origin, fossil: Origin) -> Int {
+  // So a wing is said to match in every trait just when it's the fossil's twin.
+  claim (result == 0) == (living.strength(of) == fossil.strength(of))
+  claim (result < 0) == (living.strength(of) < fossil.strength(of))
+
   difference = living.strength(of) - fossil.strength(of)
   if of == :cells { difference / 2 + difference % 2 } else { difference }
 }

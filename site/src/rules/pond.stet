@@ -6,7 +6,7 @@ import ./drawer { Drawer }
 import ./genes { Genome, cross, draw_from, wild_genome }
 import ./likeness { Score, revival }
 import ./traits { Origin, Youth }
-import ./wing { grow }
+import ./wing { Wing, grow }
 
 pub const most_kept = 8
 
@@ -215,6 +215,13 @@ pub fn Pond.breed(edit self, seed: Int) {
     identical(self, old self)
   }
 
+  // Chance never robs a keeper who has got every trait right.
+  claim if @mother is not none and @father is not none {
+    every young in @brood {
+      not young.origin.is_twin_of(@fossil) or young.likeness >= 950
+    }
+  }
+
   // The logbook gets a true line, and the drawer gets the brood's best just if that's a record.
   claim if @mother is some(mother) and @father is some(father) {
     any best in @brood {
@@ -233,11 +240,28 @@ pub fn Pond.breed(edit self, seed: Int) {
   var rng = random.new(seed), brood = List<Dragonfly>()
   for place in 0..brood_size {
     genome = cross(mother.origin.genome, father.origin.genome, edit rng)
-    brood.push(emerge(first_id + place, reared(genome, @water, edit rng), fossil))
+    brood.push(@raise(first_id + place, genome, fossil, edit rng))
   }
 
   best = closest(brood)
   @seasons.push(Season { mother: mother.id, father: father.id, water: @water, best: best.likeness })
   @drawer.offer(best)
   @brood = brood
+}
+
+const most_tries = 40
+
+// Where a region has only a few cells, an unlucky mesh can hold even the fossil's twin short of the
+// goal. Then that one is reared again.
+fn Pond.raise(self, id: Size, genome: Genome, fossil: Wing, edit rng: Rng) -> Dragonfly {
+  claim result.id == id and result.origin.genome == genome and result.origin.youth == @water
+  claim result.is_scored_against(fossil)
+  claim result.likeness >= revival or not result.origin.is_twin_of(@fossil)
+
+  for _ in 0..most_tries {
+    young = emerge(id, reared(genome, @water, edit rng), fossil)
+    if young.likeness >= revival or not young.origin.is_twin_of(@fossil) { return young }
+  }
+
+  panic("the fossil's twin never reached the goal")
 }

@@ -117,6 +117,48 @@ test "brothers and sisters draw their genes separately, in each season" {
   expect Set.of(young).size == 16
 }
 
+// The likeness of a wing that has the fossil's own genes and water, with one mesh for each seed.
+fn twins_scores(slate: Int, seeds: [Int]) -> List<Score> {
+  origin = Pond(slate).fossil
+  fossil = grow(origin)
+  seeds.map(seed => emerge(0, Origin { ..origin, seed }, fossil).likeness)
+}
+
+test "on real slates, the fossil's twin reaches the goal with its first mesh" {
+  set_time_limit(120s)
+  expect twins_scores(each(1..=30), [1, 2, 3]).all(score => 950 <= score < 1000)
+}
+
+// These are the worst of 3,000 twins on slates whose heels have from three to five cells.
+test "where a region has few cells, chance can bring a twin's mesh to the goal's edge, or under" {
+  expect twins_scores(56, [522]) == [953] and twins_scores(156, [803]) == [952]
+  expect twins_scores(66, [1286]) == [949] and twins_scores(1918, [1876]) == [936]
+}
+
+// On the last, which is the worst of the first 3,000 slates, one mesh in thirteen falls short.
+test "even on those slates, nearly every twin's mesh reaches the goal" {
+  set_time_limit(120s)
+  (slate, most_misses) = each((56, 0), (156, 0), (1129, 3), (1772, 6))
+  expect twins_scores(slate, List.filled_by(50, i => i)).count(score => score < 950) <= most_misses
+}
+
+test "every young that has the fossil's genes and water brings the wing back" {
+  set_time_limit(120s)
+  var pond = Pond(each(56, 156, 1772, 1918))
+  for one in copy pond.founders[..2].list() {
+    twin = Dragonfly { ..one, origin: pond.fossil }
+    pond = json.decode<Pond>(altered(pond, one, twin))
+  }
+
+  pond.toggle_parent(0)
+  pond.toggle_parent(1)
+  pond.set_water(copy pond.fossil.youth)
+  for seed in 0..6 {
+    pond.breed(seed)
+    expect pond.brood.all(young => 950 <= young.likeness < 1000)
+  }
+}
+
 fn seasons_to_revive(slate: Int) -> Int {
   var pond = Pond(slate)
   while not pond.is_revived() and pond.seasons.size < 50 {

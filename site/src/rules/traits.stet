@@ -34,3 +34,11 @@ pub fn Origin.strength(self, of: Trait) -> Int {
   gene = of.gene else return @youth.warmth
   if gene == :cells { 2 * @genome.level(gene) + @youth.food } else { @genome.level(gene) }
 }
+
+// Whether every trait is as strong as in the other, so that only chance can tell their wings apart.
+pub fn Origin.is_twin_of(self, other: Origin) -> Bool {
+  claim result == every of: Trait { @strength(of) == other.strength(of) }
+  claim if @genome == other.genome and @youth == other.youth { result }
+
+  Trait.all.all(of => @strength(of) == other.strength(of))
+}
