@@ -38,6 +38,12 @@ test "the count can't be padded with cells whose sides cancel out" {
   expect not fits(whole + [strip(5, 5)])
 }
 
+test "a wing can't be covered twice by an outline that goes round twice" {
+  square = strip(0, 10)
+  expect Mesh.checked(square.sides, [square]) is not none
+  expect Mesh.checked(square.sides + square.sides, [square, square]) is none
+}
+
 test "a point on a vein belongs to one of the cells beside it" {
   point = Point { x: 10, y: 5 }
   expect strip(10, 20).covers(point) and not strip(0, 10).covers(point)

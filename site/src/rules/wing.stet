@@ -59,6 +59,8 @@ pub fn Wing.cell_count(self) -> Int {
 pub fn Wing.count_in(self, region: Region) -> Int { @regions.count(other => other == region) }
 
 pub fn Wing.cells_in(self, region: Region) -> List<Cell> {
+  claim result.size == @count_in(region)
+
   var cells = List<Cell>()
   for i, cell in @mesh.cells {
     if @regions[i] == region { cells.push(cell) }

@@ -1,5 +1,5 @@
 import ./genes { wild_genome }
-import ./geometry { double_area }
+import ./geometry { double_area, sides_of, winding }
 import ./samples { genome_of, middling, middling_but, origin_of }
 import ./traits { Youth }
 
@@ -18,6 +18,23 @@ fn expect_whole(wing: Wing) {
   // The main veins are drawn from the frame, so they must follow the cells' borders.
   corners = Set.of(wing.mesh.cells.flat_map(cell => cell.sides.map(side => side.from)))
   expect (wing.frame.veins.flatten() + wing.frame.outline).all(point => corners.has(point))
+  expect_filled_panels(wing)
+}
+
+// Each cell is in a panel of the region that it's counted in, and each panel is filled by its own
+// cells, so none lies across a main vein. Welding may move a border by up to 1.5 micrometres.
+fn expect_filled_panels(wing: Wing) {
+  var placed = 0
+  for panel in wing.frame.panels {
+    border = sides_of(panel.corners())
+    cells = wing.cells_in(panel.region).filter(cell => winding(border, cell.hub) != 0)
+    error = cells.sum(cell => double_area(cell.sides)) - double_area(border)
+    length = border.sum(side => (side.to.x - side.from.x).abs() + (side.to.y - side.from.y).abs())
+    expect error.abs() <= 3 * length
+    placed += cells.size
+  }
+
+  expect placed == wing.cell_count()
 }
 
 test "any wing's cells fill its area exactly, and are as many as it says" (

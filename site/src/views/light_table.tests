@@ -1,5 +1,5 @@
 import test_tabs { css, open_tab }
-import ../helpers { closed_loops, path_of }
+import ../helpers { closed_loops, open_paired, path_of, raise, saved_pond }
 import ../rules/geometry { Edge, Point, sides_of }
 import ../rules/pond { Pond }
 import ../rules/wing { grow }
@@ -36,9 +36,21 @@ test "a chosen wing is laid over the fossil, with as many cells as the page says
   alder = rings_of(grow(Pond(1).founders[3].origin))
   expect tab.texts(css(".living-key")) == ["Alder, {alder.size} cells"]
   expect tab.count(css(".living .cell")) == alder.size
-  expect read_ring(path_of(tab, ".living .cell:nth-child(200)")) == alder[199]
+  for i, sides in alder {
+    expect read_ring(path_of(tab, ".living .cell:nth-child({i + 1})")) == sides
+  }
+
   expect read_rings(path_of(tab, ".on-table .cells")) == alder
   expect path_of(tab, ".tracing .cells") == fossil
+}
+
+test "each card of a brood is drawn from that dragonfly's own mesh" {
+  tab = open_paired()
+  raise(tab)
+  for i, young in saved_pond(tab).brood {
+    drawn = path_of(tab, ".slide:nth-child({i + 1}) .cells")
+    expect read_rings(drawn) == rings_of(grow(young.origin))
+  }
 }
 
 test "the views show the wing or the slate alone, and choosing a wing always shows it" {
@@ -65,5 +77,6 @@ test "a wing is drawn with its outline and nine main veins, and a card with the 
   outline = grow(Pond(1).fossil).mesh.outline
   lines = read_rings(path_of(tab, ".fossil .veins"))
   expect lines.size == 10 and lines[0] == outline
+  expect lines[1..] == grow(Pond(1).fossil).frame.veins.map(vein => sides_of(vein))
   expect read_ring(path_of(tab, ".slide:last-child .outline")) == outline
 }
