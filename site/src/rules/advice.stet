@@ -29,6 +29,9 @@ pub fn remark(of: Trait, living: Origin, fossil: Origin) -> Text {
 pub data Lack { key gene: Gene, carriers: List<Dragonfly> }
 
 pub fn lacks(pond: Pond) -> List<Lack> {
+  // A warning always names someone to turn to.
+  claim every lack in result { not lack.carriers.is_empty() }
+
   mother = pond.mother else return []
   father = pond.father else return []
   Gene.all.filter_map(gene => {

@@ -31,6 +31,32 @@ test "food can make up for the gene for cell size" {
   expect remarks == ["too coarse", "too coarse", "a little coarse", "a little coarse", "matches"]
 }
 
+// Every level that a line from these two can show, found by breeding it for two generations.
+fn levels_bred(hers: Pair, his: Pair) -> List<Int> {
+  young = offspring(hers, his)
+  line = young + young.flat_map(one => young.flat_map(other => offspring(one, other)))
+  line.map(one => one.from_mother + one.from_father)
+}
+
+fn offspring(hers: Pair, his: Pair) -> List<Pair> {
+  [hers.from_mother, hers.from_father].flat_map(egg => {
+    [his.from_mother, his.from_father].map(sperm => pair(egg, sperm))
+  })
+}
+
+test "a pair is warned of just the genes that its descendants could never get right" {
+  var pond = Pond(each(1..=4))
+  pond.toggle_parent(2 * each(0..4))
+  pond.toggle_parent(2 * each(0..4) + 1)
+  (some(mother), some(father)) = (pond.mother, pond.father) else panic("there's no pair")
+  hopeless = Gene.all.filter(gene => {
+    levels = levels_bred(mother.origin.genome.pair(gene), father.origin.genome.pair(gene))
+    not levels.has(pond.fossil.genome.level(gene))
+  })
+
+  expect lacks(pond).map(lack => lack.gene) == hopeless
+}
+
 // A keeper who never bred from Iris was stuck at 80% on this slate for fifty seasons.
 test "a pair that lacks a gene is sent to those who carry it" {
   var pond = Pond(4)

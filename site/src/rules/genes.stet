@@ -72,6 +72,7 @@ pub fn Genome.is_drawn_from(self, pool: [Genome]) -> Bool {
 pub fn draw_from(pool: [Genome], edit rng: Rng) -> Genome {
   require pool.size > 0
   claim result.is_drawn_from(pool)
+  claim every pair in result.pairs { pair.from_mother == pair.from_father }
 
   var pairs = List<Pair>()
   for i in 0..gene_count {
