@@ -1,5 +1,8 @@
 import test_tabs { css, open_tab, role, wait }
-import ../helpers { open_paired, path_of, raise }
+import ../helpers { open_paired, open_pond, path_of, raise, saved_pond }
+import ../rules/pond { Pond }
+import ../rules/wing { grow }
+import ./paths
 
 with test_tabs
 
@@ -43,6 +46,14 @@ test "the next slate clears the pond, but asks first" {
   expect tab.is_visible("Slate 2") and tab.texts(css(".nursery h2")) == ["Season 1"]
   expect path_of(tab, ".fossil .cells") != fossil
   expect tab.is_disabled("Raise a brood")
+}
+
+test "a later slate leads to the next, and its own fossil is shown" {
+  tab = open_pond(Pond(55))
+  tab.click("Next slate")
+  tab.click("Split it")
+  expect tab.is_visible("Slate 56") and saved_pond(tab) == Pond(56)
+  expect path_of(tab, ".fossil .cells") == paths.of_cells(grow(Pond(56).fossil).mesh.cells)
 }
 
 test "a question left open doesn't clear a slate that another tab has begun" {

@@ -40,10 +40,14 @@ fn raised_seeds(tab: BrowserTab) -> List<Int> {
 }
 
 test "the same pair has a new brood each season, and again if a season is played over" {
+  set_time_limit(120s)
   tab = open_paired()
   start = saved_pond(tab)
-  seeds = raised_seeds(tab) + raised_seeds(tab) + raised_seeds(open_pond(start))
-  expect Set.of(seeds).size == 3 * 8
+  var seeds = List<Int>()
+  for _ in 0..15 { seeds += raised_seeds(tab) }
+
+  seeds += raised_seeds(open_pond(start))
+  expect Set.of(seeds).size == 16 * 8
 }
 
 test "a double click raises just one brood" {

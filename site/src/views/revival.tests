@@ -1,7 +1,9 @@
-import test_tabs { css, role }
+import json
+import test_tabs { css, open_blank_tab, role }
 import ../helpers { closed_loops, open_pond, path_of, raise }
 import ../rules/keeper { plan_season }
 import ../rules/pond { Pond }
+import ../rules/save
 
 with test_tabs
 
@@ -16,6 +18,21 @@ fn on_the_brink() -> Pond {
   }
 
   panic("the keeper never got there")
+}
+
+test "the page calls 95.0% a win, and not 94.9%" {
+  (score, standing) =
+    each(("949", "Closest 94.9%, goal 95%"), ("950", "Closest 95.0%, flying again"))
+
+  // No real wing is known to land just there, so the best founder's score is forged.
+  text = json.encode(Pond(1)).replace(`"likeness":646`, `"likeness":` + score)
+  tab = open_blank_tab()
+  tab.store(:local, "pond", save.write(json.decode<Pond>(text)))
+  tab.visit("/")
+  tab.click("Iris as mother")
+  tab.click("Alder as father")
+  raise(tab)
+  expect tab.is_visible(standing) and tab.count(role(:dialog)) == 0
 }
 
 test "the first wing to reach 95% is celebrated, and only that one" {

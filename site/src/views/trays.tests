@@ -1,5 +1,10 @@
 import test_tabs { css }
-import ../helpers { open_paired, raise }
+import ../helpers { open_paired, open_pond, raise }
+import ../rules/dragonfly { name_of }
+import ../rules/keeper { plan_season }
+import ../rules/likeness { percent }
+import ../rules/pond { Pond }
+import ../rules/traits { Youth }
 
 with test_tabs
 
@@ -21,6 +26,31 @@ test "the drawer has just the record wings, with the closest first" {
   tab.click("Drawer")
   expect tab.texts(css(".tray .score")) == records
   expect tab.texts(css(".tray .ticket")) == tickets
+}
+
+test "a long game's drawer shows every record, each with its own season, parents and water" {
+  set_time_limit(120s)
+  var played = Pond(2)
+  for seed in 0..12 {
+    plan_season(edit played)
+    played.set_water(Youth { food: played.water.food, warmth: 1 + seed % 2 })
+    played.breed(seed)
+  }
+
+  records = played.drawer.attempts.reversed()
+  expect records.size >= 6
+  tab = open_pond(played)
+  tab.click("Drawer")
+  expect tab.texts(css(".tray .score")) == records.map(one => percent(one.likeness))
+  for one in records[..records.size - 1] {
+    tab.click("Examine {one.name()}")
+    number = one.id / 8
+    (mother, father) = (played.seasons[number - 1].mother, played.seasons[number - 1].father)
+    expect tab.texts(css(".history")) == [
+      "Season {number}, from {name_of(mother)} and {name_of(father)}. "
+        + "Grew up at {if number % 2 == 1 { 17 } else { 20 }} °C on fair food.",
+    ]
+  }
 }
 
 test "a pinned dragonfly stays in the pond until it's let go, even from the light table" {
