@@ -22,6 +22,9 @@ tried only in Chromium.
 
 ## The rules that it keeps
 
+The proofs are about calls that return, so none says that growing a wing succeeds. They stop at the
+rules: **all that the page draws is only tested**, by reading its figures and paths back.
+
 ### Veins divide a wing into closed cells, with no gaps or overlaps
 
 This is **checked on every wing**, and the check is **proved** to be enough. Cells are grown in
@@ -31,8 +34,14 @@ exactly one cell, and no point outside it is in any. "Within" means a winding nu
 
 A mesh that fails is thrown away and grown again, as about one in fifteen is. After 40 failures in a
 row, the code panics and no wing is drawn. That growing succeeds is **only tested**, on random and
-extreme genes. So is that the main veins follow the cells' borders, and that the page draws the mesh
-that was checked.
+extreme genes. So is that the main veins follow the cells' borders, that each cell lies in the region
+that it's counted in, and that the page draws the mesh that was checked.
+
+### Each mesh grows afresh
+
+This is **only tested**: no two wings in a game share a mesh, and the same pair has a new brood each
+season, even if a season is played over. It rests on chance, as each wing draws one of a billion
+seeds.
 
 ### The stated cell count is exact
 
@@ -47,23 +56,62 @@ measured every 0.4 mm along the wing. Its *spacing* compares the mean length and
 with the fossil's, and loses three points for each percent of difference. Shape counts double, and
 the wing's likeness is the mean of its six regions.
 
-It's **proved** that shape or spacing scores 100% just when those measurements are the same, and that
-a wing can't reach 95% while any region is under 70%. Taking the measurements, and the scores below
-100%, are **only tested**.
+It's **proved** that each region is judged once, against the same region of the fossil, and that the
+scores follow from the measurements by those rules, rounded down. So is that shape or spacing scores
+100% just when those measurements are the same, and that a wing can't reach 95% while any region is
+under 70%. Taking the measurements is **only tested**, against the cells themselves.
+
+### A dragonfly's score is its wing's likeness to the fossil
+
+It's **proved** that everyone in a starting pond or a brood is scored against that pond's fossil, that
+no move changes a score, and that the game is won just when someone in the pond has 95.0% or more.
+
+A saved game's scores are **checked as it's loaded**. A save has a checksum. If that's missing or
+wrong, every wing is grown and judged again, and the save is refused if any score differs. It's
+**proved** that the reader accepts no save without one of those two checks, and **tested** that the
+page uses that reader. A save whose checksum is right is trusted, which keeps a visit quick, so
+someone who forges the checksum can still cheat. The logbook's figures can't be judged again, since
+most of those wings have flown. They're only checked not to beat the drawer's best.
+
+When a save is refused, the page starts at slate 1 and doesn't say why. At the next move, the first
+such save is set aside in the browser's storage as `pond.unread`.
 
 ### Every fossil is grown from genes in the starting pond
 
-This is **proved**, and a saved game that breaks it isn't loaded. It's also **proved** that, until you
-move to the next slate:
+This is **proved**, and a saved game that breaks it isn't loaded. The same goes for these:
+
+- every starting pond has the ids 0 to 7, with both sexes among them, and no two dragonflies share
+  an id
+- the mother is a female and the father a male, and at most eight are pinned
+- each wing in the drawer has a higher score than the one before, and nobody in the pond scores
+  higher than the drawer's best.
+
+It's also **proved** that, until you move to the next slate:
 
 - the fossil and the starting pond never change, so no gene can be lost for good
-- each of a brood's genes has one copy from the chosen mother and one from the father
-- each wing in the drawer has a higher score than the one before, none is ever removed, and none in
-  the latest brood scores higher than the drawer's best.
+- anyone in the starting pond, the latest brood or the drawer, or pinned, can be chosen as a parent
+- a brood has eight young, reared in the chosen water, and each of their genes has one copy from the
+  chosen mother and one from the father
+- the logbook gets each brood's parents, water and best score, the drawer gets that wing just if it's
+  a record, and nothing is ever removed from either
+- choosing a parent, pinning and setting the water change nothing else.
 
-That the game can be won is **only tested**: the fossil's genes reach 95% in the fossil's water, and a
-scripted keeper wins each of the first four slates within 30 seasons. The keeper's hints, and all that
-the page shows and does, are only tested too.
+It's **proved** that the page only splits the next slate after you've agreed to it, though Stet's
+proofs about pages are experimental. That genes are passed on in Mendel's proportions is **only
+tested**.
+
+### The game can be won
+
+A young whose nine traits all match the fossil's always has 95% or more. This is **checked on every
+brood**, and it's **proved** that no brood skips the check. Where a region has only a few cells,
+chance can hold such a twin under the goal, and then it's reared again. After 40 misses in a row,
+the code panics and no brood is raised. That misses are rare is **only tested**, on real slates. In
+a one-off search of the first 3,000, the worst was slate 1772, where one mesh in thirteen misses.
+
+That the goal can be reached in good time is **only tested**: a scripted keeper wins each of the
+first four slates within 30 seasons. It's **proved** that a warning about a missing gene always
+names someone. That it warns of the right genes and names the right carriers is only tested, as are
+the other hints.
 
 ## Choices where the brief was silent
 
@@ -77,10 +125,12 @@ the page shows and does, are only tested too.
 
 - `site/src/rules/` has no vars or views. `genes` and `traits` lead to a `frame` of main veins, whose
   panels `growth`, `voronoi` and `weld` fill with cells. `mesh` checks them, and `tiling` has that
-  proof. `survey` and `likeness` judge a `wing`, and `pond` is the game.
+  proof. `survey` and `likeness` judge a `wing`, `pond` is the game, and `save` writes and reads it.
 - `site/src/game.stet` has the state, and `site/src/views/` draws it.
 - A save holds each wing's genes, water, seed and score, and not its cells. So a change to how wings
-  grow or are judged leaves the scores in old saves out of date.
+  grow or are judged leaves the scores in old saves out of date: those with a checksum would be
+  trusted, and those without one refused. The test of `site/src/golden/first_release.json` fails if a
+  change moves any score in that game.
 
 The page uses Stet's look, zoomable, data_table, tabs, dialog, toasts, tooltips and icons. The regions
 and the traits aren't data_tables, since they're small fixed sets of tiles with nothing to sort, and
