@@ -73,8 +73,9 @@ page uses that reader. A save whose checksum is right is trusted, which keeps a 
 someone who forges the checksum can still cheat. The logbook's figures can't be judged again, since
 most of those wings have flown. They're only checked not to beat the drawer's best.
 
-When a save is refused, the page starts at slate 1 and doesn't say why. At the next move, the first
-such save is set aside in the browser's storage as `pond.unread`.
+When a save is refused, the page says so, and allows no move until you choose to start again at slate
+1. The save is then set aside in the browser's storage as `pond.unread`, and later ones as
+`pond.unread.2` and so on. That's **only tested**.
 
 ### Every fossil is grown from genes in the starting pond
 

@@ -6,6 +6,7 @@ import ./rules/pond
 import ./views/light_table { LightTable }
 import ./views/masthead { Masthead }
 import ./views/nursery { Nursery }
+import ./views/refusal { Refusal }
 import ./views/report { Report }
 import ./views/revival { Revival }
 import ./views/trays { Trays }
@@ -23,6 +24,7 @@ view Page() {
     </main>
     if game.celebrated is some(one) { <Revival one={one}/> }
     <dialog.ConfirmDialog/>
+    if game.is_save_refused { <Refusal/> }
     <toasts.ToastList/>
     <tooltips.Tooltips/>
   </div>

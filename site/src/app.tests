@@ -40,7 +40,7 @@ test "a saved pond is set aside if a score isn't its wing's" {
   tab.store(:local, "pond", altered)
   tab.reload()
   expect tab.is_visible("Slate 1")
-  tab.click("Iris as mother")
+  tab.click("Start again")
   expect tab.stored(:local, "pond.unread") == altered
 }
 

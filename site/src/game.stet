@@ -17,6 +17,9 @@ fn starting_pond() -> Pond { Pond(first_slate) }
 live saved = storage.slot<Pond?>("pond", none, from_text: save.read, to_text: save.write)
 pub live current = @saved.value else starting_pond()
 
+// If storage is full, the old text is still there after the player has started again.
+pub live is_save_refused = @saved.is_unreadable and @saved.value is none
+
 fn change<R: Owned>(make_change: pure fn(edit Pond) -> R) -> R {
   unsaved = copy @current
   @saved.change((edit slot) => {
@@ -26,6 +29,10 @@ fn change<R: Owned>(make_change: pure fn(edit Pond) -> R) -> R {
     answer
   })
 }
+
+// Saves the starting pond in place of a refused game. If another tab has started again already, its
+// game is kept.
+pub fn start_again() { change((edit _) => {}) }
 
 // Growing is slow, so the wing follows just its origin, and not every change to the pond.
 live fossil_origin = @current.fossil

@@ -1,4 +1,4 @@
-import test_tabs { BrowserTab, open_blank_tab, open_tab, wait }
+import test_tabs { BrowserTab, css, open_blank_tab, open_tab, wait }
 import ../helpers { saved_pond }
 import ../rules/pond { Pond }
 import ../rules/save
@@ -40,15 +40,32 @@ fn open_with(text: Str, arrival: Arrival) -> BrowserTab {
 test "however a save is damaged, nothing replaces it until the player agrees, and a copy is kept" {
   set_time_limit(120s)
   text = damaged(Damage.all[each(0..Damage.all.size)])
-  arrival = Arrival.all[each(0..Arrival.all.size)]
-  tab = open_with(text, arrival)
+  tab = open_with(text, Arrival.all[each(0..Arrival.all.size)])
   for key in ["escape", "escape", "enter"] { tab.press(key) }
 
-  expect tab.is_visible(notice) and tab.is_disabled("Iris as mother")
-  if arrival == :while_asking { expect tab.is_disabled("Split it") }
+  // Only the topmost modal dialog can have the focus, and nothing behind it can be pressed.
+  expect tab.is_visible(notice) and tab.is_focused(css("dialog:modal h2", text: notice))
   expect tab.stored(:local, "pond") == text
 
   tab.click("Start again")
   expect not tab.is_visible(notice) and saved_pond(tab) == Pond(1)
   expect tab.stored(:local, "pond.unread") == text
+}
+
+test "the notice goes if the save becomes readable, and starting again doesn't clear that game" {
+  tab = open_with(damaged(:cut_short), :before_the_visit)
+  is_heard = each(true, false)
+  tab.store(:local, "pond", save.write(Pond(5)), is_heard: is_heard)
+  if not is_heard { tab.click("Start again") }
+  expect not tab.is_visible(notice) and tab.is_visible("Slate 5")
+  expect saved_pond(tab) == Pond(5)
+}
+
+test "a player can start again even if nothing can be saved" {
+  tab = open_with(damaged(:cut_short), :before_the_visit)
+  tab.set_storage_full(true)
+  tab.click("Start again")
+  tab.click("Iris as mother")
+  expect tab.texts(css(".pair")) == ["Iris × choose a father"]
+  expect tab.stored(:local, "pond") == damaged(:cut_short)
 }
