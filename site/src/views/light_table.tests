@@ -80,3 +80,12 @@ test "a wing is drawn with its outline and nine main veins, and a card with the 
   expect lines[1..] == grow(Pond(1).fossil).frame.veins.map(vein => sides_of(vein))
   expect read_ring(path_of(tab, ".slide:last-child .outline")) == outline
 }
+
+// Flint's stigma takes up seven of his 719 cells.
+test "the stigma isn't painted over the veins between its cells" {
+  tab = open_tab("/")
+  tab.click("Examine Flint")
+  tab.click("Wing")
+  expect tab.count(css(".living .stigma")) > 0
+  expect tab.count(css(".living .cell ~ .stigma:not(.cell)")) == 0
+}
