@@ -89,3 +89,12 @@ test "the stigma isn't painted over the veins between its cells" {
   expect tab.count(css(".living .stigma")) > 0
   expect tab.count(css(".living .cell ~ .stigma:not(.cell)")) == 0
 }
+
+// The map of regions is left out, since its labels have to lie on the wing.
+test "wherever a wing is drawn, only its main veins go over its cells, so each can be counted" {
+  tab = open_paired()
+  raise(tab)
+  tab.click(each("Overlay", "Wing", "Alive", "Slate"))
+  expect tab.count(css(".glass .cells, .glass .cell")) > 0 and tab.count(css(".tray .cells")) == 8
+  expect tab.count(css(".cells ~ :not(.veins), .cell ~ :not(.cell):not(.veins)")) == 0
+}
