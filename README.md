@@ -47,7 +47,7 @@ seeds.
 
 The count is the number of cells in that mesh, and it's **proved** that the six regions' counts add
 up to it. It's **tested** against Euler's formula for the net of veins, and against the cells that
-the page draws.
+the page draws. Nothing is painted over those, apart from the labels on the map of regions.
 
 ### Likeness is judged region by region, from shape and spacing
 

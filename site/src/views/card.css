@@ -25,6 +25,7 @@ svg {
   height: auto;
   --ink: #57290a;
   --fine-ink: #7d4c1d;
+  --stigma: #bf6414;
   --membrane: #f0b85a55;
   --fine: 95px;
   --bold: 200px;

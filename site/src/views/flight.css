@@ -7,7 +7,7 @@
   --ink: #f7ecd0;
   --fine-ink: #e5e6d0;
   --membrane: #d8f3ee2e;
-  --stigma: #e8a93e;
+  --stigma: #c4740f;
   --fine: 75px;
   --bold: 190px;
 }

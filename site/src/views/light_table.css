@@ -21,7 +21,7 @@ svg { display: block; width: 100%; }
 .tracing {
   --ink: #2b6c9e;
   --fine-ink: #7fabc9;
-  --stigma: #2b6c9e80;
+  --stigma: #2b6c9e;
   --membrane: #6fa6cc26;
   --fine: 40px;
   --bold: 150px;

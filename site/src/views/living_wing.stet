@@ -8,12 +8,12 @@ pub view LivingWing(wing: Wing) {
     for i, cell in wing.mesh.cells key i {
       <path
         class="cell"
+        class.stigma={paths.is_in_stigma(cell, wing)}
         d={paths.ring(cell.sides)}
         fill="hsl({sheen(cell)} 78% 74%)"
         style.animation-delay="{cell.hub.x / 110}ms"
       />
     }
-    <path class="stigma" d={paths.stigma(wing)}/>
     <path class="veins" d={paths.main_veins(wing)}/>
   </g>
 }

@@ -14,9 +14,11 @@ pub fn main_veins(wing: Wing) -> Text {
 }
 
 // The stigma is the dark patch that every dragonfly has on its leading edge, near the tip.
+pub fn is_in_stigma(cell: Cell, wing: Wing) -> Bool {
+  is_near_tip = 79 <= 100 * cell.hub.x / wing.frame.length < 88
+  is_near_tip and depth_at(wing.frame.veins[0], cell.hub.x) is some(vein) and cell.hub.y < vein
+}
+
 pub fn stigma(wing: Wing) -> Text {
-  of_cells(wing.mesh.cells.filter(cell => {
-    is_near_tip = 79 <= 100 * cell.hub.x / wing.frame.length < 88
-    is_near_tip and depth_at(wing.frame.veins[0], cell.hub.x) is some(vein) and cell.hub.y < vein
-  }))
+  of_cells(wing.mesh.cells.filter(cell => is_in_stigma(cell, wing)))
 }

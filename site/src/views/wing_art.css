@@ -4,5 +4,5 @@ path { stroke-linejoin: round; stroke-linecap: round; }
   stroke: var(--fine-ink, var(--ink));
   stroke-width: var(--fine, 50px);
 }
-.stigma { fill: var(--stigma, var(--ink)); }
+.stigma { fill: var(--stigma); }
 .veins { fill: none; stroke: var(--ink); stroke-width: var(--bold, 130px); }
