@@ -73,3 +73,11 @@ test "the standing starts at the closest wing in the pond" {
   expect tab.is_visible("Closest 64.6%, goal 95%")
   expect tab.attribute(css("progress"), "value") == "646"
 }
+
+test "on a phone, the rules open at their beginning" {
+  tab = open_tab("/")
+  tab.resize(360, 640)
+  tab.click("How to play")
+  wait(1s)
+  expect tab.bounding_box(css("dialog h2")).y >= tab.bounding_box(role(:dialog)).y
+}
