@@ -1,5 +1,5 @@
 import json
-import test_tabs { css, open_blank_tab, open_tab }
+import test_tabs { css, open_blank_tab, open_tab, wait }
 import ./helpers { open_paired, open_pond, raise, saved_pond }
 import ./rules/pond { Pond }
 import ./rules/save
@@ -60,4 +60,29 @@ test "a game that the first release saved can be played on" {
 test "no run of clicks breaks the page" {
   set_time_limit(120s)
   open_paired().run_random_steps(120)
+}
+
+test "on any screen, each of the header's dialogs opens with its heading in sight" {
+  set_time_limit(120s)
+  tab = open_pond(long_game())
+  for (width, height) in [(320, 568), (740, 360), (1280, 800)] {
+    tab.resize(width, height)
+    for button in tab.texts(css(".tools button")) {
+      tab.click(button)
+      wait(1s)
+      (frame, heading) = (tab.bounding_box(css("dialog")), tab.bounding_box(css("dialog h2")))
+      expect frame.y <= heading.y and heading.y + heading.height <= frame.y + frame.height
+      tab.press("escape")
+    }
+  }
+}
+
+// Its logbook is too long for a phone's screen.
+fn long_game() -> Pond {
+  var played = Pond(1)
+  played.toggle_parent(0)
+  played.toggle_parent(1)
+  for seed in 0..8 { played.breed(seed) }
+
+  played
 }
