@@ -32,13 +32,16 @@ pub view Masthead() {
   </header>
   if @open is some(leaflet) {
     <dialog.Dialog class="leaflet" aria-label={leaflet.title} on.close={@open = none}>
-      match leaflet {
-        :help => <Story/>
-        :logbook => {
-          <h2>"Logbook"</h2>
-          <Logbook seasons={game.current.seasons}/>
+      // If the focus went to Close, a long leaflet would open scrolled to its end.
+      <div tabindex="-1" autofocus>
+        match leaflet {
+          :help => <Story/>
+          :logbook => {
+            <h2>"Logbook"</h2>
+            <Logbook seasons={game.current.seasons}/>
+          }
         }
-      }
+      </div>
       <footer><button on.click={@open = none}>"Close"</button></footer>
     </dialog.Dialog>
   }
