@@ -62,6 +62,15 @@ test "a pond isn't read if its ids, its parents or its records are at odds" {
   expect not is_read(text.replace(`"best":` + "{pond.seasons[0].best}", `"best":999`))
 }
 
+test "a pond isn't read if its tray would show someone twice" {
+  var pond = paired(2)
+  pond.breed(1)
+  (iris, rush) = (json.encode(pond.founders[0]), json.encode(pond.brood[1]))
+  for (kept, is_sound) in [(rush, true), ("{rush},{rush}", false), ("{iris},{rush}", false)] {
+    expect is_read(json.encode(pond).replace(`"kept":[]`, `"kept":[` + kept + "]")) == is_sound
+  }
+}
+
 test "a second female replaces the first as mother, and choosing her again lets her off" {
   var pond = paired(1)
   pond.toggle_parent(4)
