@@ -32,7 +32,9 @@ fn change<R: Owned>(make_change: pure fn(edit Pond) -> R) -> R {
 
 // Saves the starting pond in place of a refused game. If another tab has started again already, its
 // game is kept.
-pub fn start_again() { change((edit _) => {}) }
+pub fn start_again() {
+  change((edit _) => {})
+}
 
 // Growing is slow, so the wing follows just its origin, and not every change to the pond.
 live fossil_origin = @current.fossil

@@ -37,7 +37,13 @@ pub type Pond {
   // The latest brood has the next eight ids.
   claim @brood.size == if @seasons.is_empty() { 0 } else { 8 }
   claim every place, young in @brood { young.id == 8 * @seasons.size + place }
+  // Only those that were bred are pinned, and each takes up one of eight places.
   claim @kept.size <= 8
+  claim every one in @kept { one.season() > 0 }
+  // allow(slow-guard): there are at most eight.
+  claim every later in 0..@kept.size {
+    every earlier in 0..later { @kept[earlier].id != @kept[later].id }
+  }
   // The drawer misses no record.
   claim every one in @alive() { one.likeness <= @drawer.closest().likeness }
   claim every season in @seasons { season.best <= @drawer.closest().likeness }
