@@ -167,6 +167,7 @@ pub fn Pond.is_revived(self) -> Bool {
 // Makes a dragonfly the mother or the father, or lets it off if it's that already.
 pub fn Pond.toggle_parent(edit self, id: Int) {
   claim identical(self, Pond { ..old self, mother: @mother, father: @father })
+  claim if (old self).alive().all(one => one.id != id) { identical(self, old self) }
 
   // Anyone alive can be chosen, and the other parent stays.
   claim every one in (old self).alive() {
@@ -187,6 +188,7 @@ pub fn Pond.toggle_kept(edit self, id: Int) -> Bool {
   claim identical(self, Pond { ..old self, kept: @kept })
   claim result == (old @is_kept(id) or old @kept.size < 8)
   claim every one in old @kept { @kept.has(one) == (one.id != id) }
+  claim every one in @kept { one.id == id or (old @kept).has(one) }
   claim every one in (old self).alive() {
     if one.id == id and one.season() > 0 and result { @kept.has(one) != old @is_kept(id) }
   }
