@@ -14,6 +14,7 @@ import ./views/trays { Trays }
 // A game is only given up after the player has agreed to it.
 claim before game.leave_slate(_) { dialog.confirm returned true }
 claim never uses pond.Pond.new except [game.leave_slate, game.starting_pond]
+claim never uses Storage.set except [game.change]
 
 view Page() {
   <div class="room dark">
