@@ -20,6 +20,20 @@ tried only in Chromium.
     stet prove          # proves the claims
     stet release        # writes the site to site/dist
 
+## Questions for the owner
+
+1. **Should there be an Undo for losing a dragonfly?** Once its brood has flown, one click on its pin
+   lets it go for good, unless it's a parent or in the drawer. So does choosing another parent in
+   place of one that's neither pinned nor in the drawer. Neither asks first.
+2. **Should a refused save keep its slate?** Starting again goes back to slate 1, and the old save
+   can only be reached with the browser's developer tools.
+3. **What should happen to old saves if growing or judging changes?** Their scores would be out of
+   date (see The code). They could be judged again, but that may undo records and wins.
+4. **Does cheating matter?** An edited save can have any slate number, lower figures in its logbook,
+   or, with a forged checksum, any score. No check in the browser can wholly stop that.
+5. **Should a save outlast a crash?** Stet's guide says that a browser that's killed can lose the last
+   minute of saves. Its `:unsent` storage wouldn't, but existing games would have to be moved there.
+
 ## The rules that it keeps
 
 The proofs are about calls that return, so none says that growing a wing succeeds. They stop at the
@@ -83,7 +97,8 @@ This is **proved**, and a saved game that breaks it isn't loaded. The same goes 
 
 - every starting pond has the ids 0 to 7, with both sexes among them, and no two dragonflies share
   an id
-- the mother is a female and the father a male, and at most eight are pinned
+- the mother is a female and the father a male
+- at most eight are pinned, none of them twice, and none from the starting pond
 - each wing in the drawer has a higher score than the one before, and nobody in the pond scores
   higher than the drawer's best.
 
@@ -95,11 +110,12 @@ It's also **proved** that, until you move to the next slate:
   chosen mother and one from the father
 - the logbook gets each brood's parents, water and best score, the drawer gets that wing just if it's
   a record, and nothing is ever removed from either
-- choosing a parent, pinning and setting the water change nothing else.
+- choosing a parent changes only that parent, pinning changes only that pin, and setting the water
+  changes only the water.
 
 It's **proved** that the page only splits the next slate after you've agreed to it, though Stet's
-proofs about pages are experimental. That genes are passed on in Mendel's proportions is **only
-tested**.
+proofs about pages are experimental. That nothing else sends you back to slate 1 is **only tested**.
+So is that genes are passed on in Mendel's proportions.
 
 ### The game can be won
 
