@@ -7,6 +7,7 @@ import ./rules/likeness { Verdict, judge }
 import ./rules/pond { Pond, closest, most_kept }
 import ./rules/save
 import ./rules/traits { Youth }
+import ./rules/trays { Tray }
 import ./rules/wing { grow }
 
 const first_slate = 1
@@ -67,12 +68,6 @@ pub fn look_through(chosen: Lens) { @chosen_lens = chosen }
 pub fn examine(id: Int) {
   @specimen_id = id
   if @chosen_lens == :slate { @chosen_lens = :overlay }
-}
-
-pub table Tray | label: Str {
-  pond         | "Pond"
-  brood        | "Brood"
-  drawer       | "Drawer"
 }
 
 var chosen_tray = Tray.brood

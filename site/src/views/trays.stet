@@ -1,15 +1,7 @@
 import widgets/tabs
-import ../game { Tray }
-import ../rules/dragonfly { Dragonfly }
+import ../game
+import ../rules/trays { Tray, cards }
 import ./card { Card }
-
-fn contents(tray: Tray) -> List<Dragonfly> {
-  match tray {
-    :pond => game.current.kept + game.current.founders
-    :brood => game.current.brood
-    :drawer => game.current.drawer.attempts.reversed()
-  }
-}
 
 table caption(tray: Tray) -> Str {
   :pond   => "These stay, and can be parents in any season."
@@ -22,7 +14,7 @@ pub view Trays() {
     <tabs.Tabs
       id="trays"
       aria-label="Trays"
-      items={Tray.all.filter(tray => not contents(tray).is_empty())}
+      items={Tray.all.filter(tray => not cards(game.current, tray).is_empty())}
       selected={game.tray}
       on.select={game.open_tray(value)}
     >
@@ -31,7 +23,7 @@ pub view Trays() {
     <tabs.Panel id="trays">
       <p class="caption">{caption(game.tray)}</p>
       <ul key={game.tray} class="tray tray-{game.tray.name}">
-        for one in contents(game.tray) { <Card one={one}/> }
+        for one in cards(game.current, game.tray) { <Card one={one}/> }
       </ul>
     </tabs.Panel>
   </section>
