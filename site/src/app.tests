@@ -1,6 +1,6 @@
 import json
 import test_tabs { css, open_blank_tab, open_tab, wait }
-import ./helpers { open_paired, open_pond, raise, saved_pond }
+import ./helpers { open_first_release, open_paired, open_pond, raise, saved_pond }
 import ./rules/pond { Pond }
 import ./rules/save
 
@@ -44,14 +44,10 @@ test "a saved pond is set aside if a score isn't its wing's" {
   expect tab.stored(:local, "pond.unread") == altered
 }
 
-// This was saved before ponds were held to most of their claims. If the test fails after a change
-// to how wings grow or are judged, that change would cost players their games.
-const first_release: [u8] = embed "golden/first_release.json"
-
+// If this fails after a change to how wings grow or are judged, that change would cost players
+// their games.
 test "a game that the first release saved can be played on" {
-  tab = open_blank_tab()
-  tab.store(:local, "pond", first_release.utf8_lossy())
-  tab.visit("/")
+  tab = open_first_release()
   expect tab.is_visible("Slate 2") and tab.is_visible("Closest 66.6%, goal 95%")
   raise(tab)
   expect tab.texts(css(".nursery h2")) == ["Season 5"]

@@ -10,6 +10,17 @@ pub fn open_pond(saved: Pond) -> BrowserTab {
   tab
 }
 
+// This was saved before ponds were held to most of their claims. Fern is the mother and Rowan the
+// father. Fern, Violet and Ivy are pinned. Fern is in the drawer, and Ivy is of the latest brood.
+pub const first_release: [u8] = embed "golden/first_release.json"
+
+pub fn open_first_release() -> BrowserTab {
+  tab = open_blank_tab()
+  tab.store(:local, "pond", first_release.utf8_lossy())
+  tab.visit("/")
+  tab
+}
+
 pub fn saved_pond(tab: BrowserTab) -> Pond {
   text = tab.stored(:local, "pond") else panic("nothing is saved")
   json.try_decode<Pond>(text) else panic("the save can't be read")

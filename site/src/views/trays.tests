@@ -1,5 +1,5 @@
 import test_tabs { css }
-import ../helpers { open_paired, open_pond, raise }
+import ../helpers { open_first_release, open_paired, open_pond, raise }
 import ../rules/dragonfly { name_of }
 import ../rules/keeper { plan_season }
 import ../rules/likeness { percent }
@@ -75,4 +75,12 @@ test "a ninth can't be pinned, and the page says why" {
   tab.click("Keep Hazel")
   expect tab.is_visible("The pond has room to keep 8. Let one go first.")
   expect tab.attribute("Keep Hazel", "aria-pressed") == "false"
+}
+
+test "one click doesn't lose a dragonfly of an earlier brood" {
+  (click, name) = each(("Keep Violet", "Violet"), ("Reed as father", "Rowan"))
+  tab = open_first_release()
+  tab.click("Pond")
+  tab.click(click)
+  expect tab.is_visible("Examine {name}")
 }
