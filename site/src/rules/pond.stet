@@ -61,6 +61,10 @@ pub type Pond {
       and @drawer.attempts.starts_with(old @drawer.attempts)
       and @seasons.starts_with(old @seasons)
   }
+  // Nobody leaves the pond except when a brood is raised.
+  claim every method {
+    @seasons.size > old @seasons.size or every one in (old self).alive() { @alive().has(one) }
+  }
   // Whoever comes into the pond is scored against its fossil, and no score changes afterward.
   claim every method {
     every one in @alive() {
@@ -122,7 +126,7 @@ pub fn closest(dragonflies: [Dragonfly]) -> Dragonfly {
 }
 
 // Every dragonfly that the pond holds, wherever it is. Some are listed more than once.
-spec fn Pond.alive(self) -> [Dragonfly] {
+pub spec fn Pond.alive(self) -> [Dragonfly] {
   @founders + @kept + @brood + @drawer.attempts + listed(@mother) + listed(@father)
 }
 

@@ -9,9 +9,21 @@ pub table Tray | label: Str {
 }
 
 pub fn cards(pond: Pond, tray: Tray) -> List<Dragonfly> {
+  // Each card is of someone in the pond, and nobody has two in one tray.
+  claim every one in result { pond.alive().has(one) }
+  claim every later in 0..result.size {
+    every earlier in 0..later { result[earlier].id != result[later].id }
+  }
+
   match tray {
     :pond => pond.kept + pond.founders
     :brood => pond.brood
     :drawer => pond.drawer.attempts.reversed()
+  }
+}
+
+pub proof fn everyone_has_a_card(pond: Pond) {
+  claim every one in pond.alive() {
+    any tray: Tray { cards(pond, tray).has(one) }
   }
 }
