@@ -7,20 +7,26 @@ import crc
 import json
 import ./pond { Pond }
 
-pub fn write(game: Pond?) -> Text {
-  text = json.encode(game)
+pub fn write(game: Pond?) -> Text { with_checksum(json.encode(game)) }
 
-  // The checksum goes in as one more field, which the first release skips.
+// The checksum goes in as one more field, which the first release skips.
+fn with_checksum(text: Str) -> Text {
   fields = text.strip_prefix("\{") else return text
   "\{\"checksum\":{crc.crc32(0, text)},{fields}"
 }
 
+// This goes by the text, and not the game in it, since an earlier version wrote fewer fields.
+fn is_as_written(text: Str) -> Bool {
+  (_, some(fields)) = text.cut(',') else return false
+  text == with_checksum("\{{fields}")
+}
+
 // Returns none if the text can't be trusted.
 pub fn read(text: Str) -> Pond?? {
-  claim if result is some(some(game)) { text == write(game) or game.has_true_scores() }
+  claim if result is some(some(game)) { is_as_written(text) or game.has_true_scores() }
   claim if result is not none { result == json.try_decode<Pond?>(text) }
 
   slot = try json.try_decode<Pond?>(text)
-  if slot is some(game) and text != write(game) and not game.has_true_scores() { return none }
+  if slot is some(game) and not is_as_written(text) and not game.has_true_scores() { return none }
   some(slot)
 }

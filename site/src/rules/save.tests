@@ -1,3 +1,4 @@
+import ../helpers { first_release }
 import ./dragonfly { Dragonfly }
 
 // Of the first brood, 8 is only the mother, 9 only kept, 10 only in the drawer and 11 only the
@@ -54,4 +55,15 @@ test "a save whose checksum is right isn't grown again" {
   game = Pond(2)
   forged = json.decode<Pond>(marked_down(json.encode(game), game.founders[0]))
   expect read(write(forged)) == some(some(forged))
+}
+
+test "nor is one that was written before one of the pond's fields was added" {
+  game = Pond(2)
+  forged = marked_down(json.encode(game), game.founders[0]).replace(`,"seasons":[]`, "")
+  expect not forged.contains("seasons") and read(forged) is none
+  expect read(with_checksum(forged)) == some(some(json.decode<Pond>(forged)))
+}
+
+test "the checksum is worked out as it was when it first came in" {
+  expect is_as_written(`{"checksum":2061964913,` + first_release.utf8_lossy().trim()[1..])
 }
