@@ -105,17 +105,34 @@ This is **proved**, and a saved game that breaks it isn't loaded. The same goes 
 It's also **proved** that, until you move to the next slate:
 
 - the fossil and the starting pond never change, so no gene can be lost for good
-- anyone in the starting pond, the latest brood or the drawer, or pinned, can be chosen as a parent
+- anyone in the pond can be chosen as a parent, even one who's leaving
 - a brood has eight young, reared in the chosen water, and each of their genes has one copy from the
   chosen mother and one from the father
 - the logbook gets each brood's parents, water and best score, the drawer gets that wing just if it's
   a record, and nothing is ever removed from either
-- choosing a parent changes only that parent, pinning changes only that pin, and setting the water
-  changes only the water.
+- choosing a parent changes only that parent, and pinning only that pin, apart from the cards in the
+  Pond tray. Setting the water changes only the water.
 
 It's **proved** that the page only splits the next slate after you've agreed to it, though Stet's
 proofs about pages are experimental. That nothing else sends you back to slate 1 is **only tested**.
 So is that genes are passed on in Mendel's proportions.
+
+### Nobody is lost to one click
+
+The Pond tray has cards for the starting pond, the pinned, and anyone else from an earlier brood who
+isn't in the drawer. One of those last who isn't a parent is marked "leaving". It takes none of the
+eight pins, and pinning it or choosing it as a parent takes the mark off.
+
+It's **proved** that, until you move to the next slate:
+
+- nobody leaves the pond except when a brood is raised
+- the starting pond, the pinned, the parents and the drawer then stay, and everyone else goes
+- the rules list everyone in the pond in some tray, and nobody twice in one
+- the rules call someone leaving just when it's from an earlier brood, and isn't pinned, a parent or
+  in the drawer.
+
+That the page draws those cards and marks, after a reload and in another tab too, is **only tested**.
+So is their order: a new card goes just before the starting pond's, and the rest keep theirs.
 
 ### The game can be won
 
@@ -135,14 +152,15 @@ the other hints.
 - There are eight genes, each with three forms. Two copies add up, and nothing mutates.
 - No two meshes are alike, so even the fossil's twin scores about 98%. That's why the goal is 95%.
 - The starting pond, the drawer, the current parents and up to eight pinned dragonflies can always
-  breed. The rest of a brood flies off when the next is raised.
+  breed. The rest fly off when the next brood is raised.
 - A slate's number decides its fossil and its starting pond, so those are the same for everyone.
 
 ## The code
 
 - `site/src/rules/` has no vars or views. `genes` and `traits` lead to a `frame` of main veins, whose
   panels `growth`, `voronoi` and `weld` fill with cells. `mesh` checks them, and `tiling` has that
-  proof. `survey` and `likeness` judge a `wing`, `pond` is the game, and `save` writes and reads it.
+  proof. `survey` and `likeness` judge a `wing`, `pond` is the game, `trays` lists its cards, and
+  `save` writes and reads it.
 - `site/src/game.stet` has the state, and `site/src/views/` draws it.
 - A save holds each wing's genes, water, seed and score, and not its cells. So a change to how wings
   grow or are judged leaves the scores in old saves out of date: those with a checksum would be

@@ -16,6 +16,9 @@ pub fn Drawer.closest(self) -> read Dragonfly { @attempts[@attempts.size - 1] }
 pub fn Drawer.offer(edit self, attempt: Dragonfly) {
   claim @closest().likeness == max(attempt.likeness, old @closest().likeness)
   claim @attempts.starts_with(old @attempts)
+  claim every one in @attempts { one == attempt or (old @attempts).has(one) }
+  claim @attempts
+    == old @attempts + if attempt.likeness > old @closest().likeness { [attempt] } else { [] }
 
   if attempt.likeness > @closest().likeness { @attempts.push(attempt) }
 }

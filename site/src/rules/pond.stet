@@ -25,6 +25,9 @@ pub type Pond {
   pub readonly father: Dragonfly? = none,
   pub readonly water: Youth = Youth {},
   pub readonly seasons: List<Season> = [],
+  // This holds on to those who are leaving, and keeps each card in its place. Each move that could
+  // change the residents notes them here first. Earlier versions didn't save it.
+  last_residents: List<Dragonfly> = [],
 }
   // The starting pond has the ids 0 to 7, and someone of each sex to breed from.
   claim @founders.size == 8 and every id in 0..8 { @founders[id].id == id }
@@ -127,7 +130,13 @@ pub fn closest(dragonflies: [Dragonfly]) -> Dragonfly {
 
 // Every dragonfly that the pond holds, wherever it is. Some are listed more than once.
 pub spec fn Pond.alive(self) -> [Dragonfly] {
-  @founders + @kept + @brood + @drawer.attempts + listed(@mother) + listed(@father)
+  @founders
+    + @kept
+    + @brood
+    + @drawer.attempts
+    + listed(@mother)
+    + listed(@father)
+    + @last_residents
 }
 
 spec fn listed(parent: Dragonfly?) -> [Dragonfly] {
@@ -143,8 +152,42 @@ pub fn Pond.find(self, id: Int) -> Dragonfly? {
 }
 
 fn Pond.everyone(self) -> List<Dragonfly> {
-  parents = Sex.all.filter_map(sex => @parent(sex))
-  @founders + @kept + @brood + @drawer.attempts + parents
+  @founders + @kept + @brood + @drawer.attempts + @parents() + @last_residents
+}
+
+// Those that were bred and have a card in the Pond tray, in the order that they came to it. They're
+// the pinned, and anyone else who'd have no card otherwise.
+pub fn Pond.residents(self) -> List<Dragonfly> {
+  claim every one in result { @alive().has(one) }
+  claim every one in @alive() {
+    result.has(one) == (@kept.has(one) or not @has_card_anyway(one))
+  }
+
+  var residents = List<Dragonfly>()
+  for one in @last_residents + @kept + @parents() {
+    if @kept.has(one) or not @has_card_anyway(one) { residents.push_unique(one) }
+  }
+
+  residents
+}
+
+fn Pond.has_card_anyway(self, one: Dragonfly) -> Bool {
+  @founders.has(one) or @brood.has(one) or @drawer.attempts.has(one)
+}
+
+// Whether it's of an earlier brood, and has nothing to keep it here when the next is raised.
+pub fn Pond.is_leaving(self, one: Dragonfly) -> Bool {
+  claim if @alive().has(one) {
+    result == (0 < one.season() < @seasons.size and not @holds_on_to(one))
+  }
+
+  prove if one.season() == 0 { @founders[one.id].id == one.id }
+  prove if 0 < one.season() == @seasons.size { @brood[one.id % 8].id == one.id }
+  not (@has_card_anyway(one) or @kept.has(one) or @parents().has(one))
+}
+
+spec fn Pond.holds_on_to(self, one: Dragonfly) -> Bool {
+  @kept.has(one) or @mother == one or @father == one or @drawer.attempts.has(one)
 }
 
 // This grows every wing again, so it's slow.
@@ -159,6 +202,8 @@ pub fn Pond.parent(self, sex: Sex) -> Dragonfly? {
   if sex == :female { @mother } else { @father }
 }
 
+fn Pond.parents(self) -> List<Dragonfly> { Sex.all.filter_map(sex => @parent(sex)) }
+
 pub fn Pond.is_kept(self, id: Int) -> Bool { @kept.any(one => one.id == id) }
 
 pub fn Pond.is_revived(self) -> Bool {
@@ -170,7 +215,14 @@ pub fn Pond.is_revived(self) -> Bool {
 
 // Makes a dragonfly the mother or the father, or lets it off if it's that already.
 pub fn Pond.toggle_parent(edit self, id: Int) {
-  claim identical(self, Pond { ..old self, mother: @mother, father: @father })
+  claim identical(self, Pond {
+    ..old self,
+    mother: @mother,
+    father: @father,
+    last_residents: @last_residents,
+  })
+
+  claim every one in @alive() { (old self).alive().has(one) }
   claim if (old self).alive().all(one => one.id != id) { identical(self, old self) }
 
   // Anyone alive can be chosen, and the other parent stays.
@@ -184,12 +236,16 @@ pub fn Pond.toggle_parent(edit self, id: Int) {
 
   chosen = @find(id) else return
   parent = if @parent(chosen.sex()) == chosen { none } else { some(chosen) }
+  @last_residents = @residents()
   if chosen.sex() == :female { @mother = parent } else { @father = parent }
 }
 
-// Keeps a dragonfly beyond its season, or lets it go. Returns false if there's no room for it.
+// Pins a dragonfly, to keep it beyond its season, or unpins it. Returns false if there's no room
+// for it.
 pub fn Pond.toggle_kept(edit self, id: Int) -> Bool {
-  claim identical(self, Pond { ..old self, kept: @kept })
+  claim identical(self, Pond { ..old self, kept: @kept, last_residents: @last_residents })
+  claim every one in @alive() { (old self).alive().has(one) }
+  claim if not result { identical(self, old self) }
   claim result == (old @is_kept(id) or old @kept.size < 8)
   claim every one in old @kept { @kept.has(one) == (one.id != id) }
   claim every one in @kept { one.id == id or (old @kept).has(one) }
@@ -198,10 +254,12 @@ pub fn Pond.toggle_kept(edit self, id: Int) -> Bool {
   }
 
   if @is_kept(id) {
+    @last_residents = @residents()
     @kept.retain(one => one.id != id)
   } else if @kept.size >= most_kept {
     return false
   } else if @find(id) is some(chosen) and chosen.season() > 0 {
+    @last_residents = @residents()
     @kept.push(chosen)
   }
 
@@ -214,7 +272,7 @@ pub fn Pond.set_water(edit self, water: Youth) {
   @water = water
 }
 
-// The chosen pair's young take the place of the last brood.
+// The chosen pair's young take the place of the last brood, and those who are leaving go.
 pub fn Pond.breed(edit self, seed: Int) {
   claim @mother == old @mother and @father == old @father
   claim @water == old @water and @kept == old @kept
@@ -225,6 +283,13 @@ pub fn Pond.breed(edit self, seed: Int) {
     }
   } else {
     identical(self, old self)
+  }
+
+  // The starting pond, the pinned, the parents and the drawer stay, and nobody else does.
+  claim if @mother is not none and @father is not none {
+    every one in (old self).alive() {
+      @alive().has(one) == (one.season() == 0 or (old self).holds_on_to(one))
+    }
   }
 
   // Chance never robs a keeper who has got every trait right.
@@ -256,9 +321,23 @@ pub fn Pond.breed(edit self, seed: Int) {
   }
 
   best = closest(brood)
+  staying = @residents().filter(one => not @is_leaving(one))
+  prove every one in staying { @alive().has(one) and @holds_on_to(one) }
+  prove every one in @alive() { one.id < first_id }
+  prove every place, young in brood { young.id == first_id + place }
+  prove brood.has(best)
+  @last_residents = staying
   @seasons.push(Season { mother: mother.id, father: father.id, water: @water, best: best.likeness })
   @drawer.offer(best)
   @brood = brood
+  prove @brood.has(best) and @brood.all(young => young.likeness <= best.likeness)
+  prove every one in @drawer.attempts { one == best or (old @drawer.attempts).has(one) }
+  prove every one in @last_residents { (old self).alive().has(one) and (old self).holds_on_to(one) }
+  prove every one in @alive() {
+    @brood.has(one) or @founders.has(one) or (old self).holds_on_to(one)
+  }
+
+  prove every one in @alive() { @brood.has(one) or (old self).alive().has(one) }
 }
 
 const most_tries = 40

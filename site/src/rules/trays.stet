@@ -16,14 +16,16 @@ pub fn cards(pond: Pond, tray: Tray) -> List<Dragonfly> {
   }
 
   match tray {
-    :pond => pond.kept + pond.founders
+    :pond => pond.residents() + pond.founders
     :brood => pond.brood
     :drawer => pond.drawer.attempts.reversed()
   }
 }
 
 pub proof fn everyone_has_a_card(pond: Pond) {
-  claim every one in pond.alive() {
-    any tray: Tray { cards(pond, tray).has(one) }
+  claim if every tray: Tray { cards(pond, tray) returns _ } {
+    every one in pond.alive() {
+      cards(pond, :pond).has(one) or cards(pond, :brood).has(one) or cards(pond, :drawer).has(one)
+    }
   }
 }

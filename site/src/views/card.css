@@ -60,6 +60,7 @@ svg {
   font-size: 0.68rem;
   pointer-events: none;
 }
+.leaving { background: #a82c14; font-size: 0.78rem; }
 .pin {
   position: absolute;
   left: 0;

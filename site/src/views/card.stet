@@ -33,6 +33,7 @@ pub view Card(one: Dragonfly) {
       </span>
     } else if one.season() > 0 {
       if game.current.drawer.closest().id == one.id { <span class="ticket">"closest yet"</span> }
+      if game.current.is_leaving(one) { <span class="ticket leaving">"leaving"</span> }
       <Pin one={one}/>
     }
     <div class="label">

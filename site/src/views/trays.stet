@@ -3,8 +3,9 @@ import ../game
 import ../rules/trays { Tray, cards }
 import ./card { Card }
 
+// A caption that came and went with those who are leaving would move their cards.
 table caption(tray: Tray) -> Str {
-  :pond   => "These stay, and can be parents in any season."
+  :pond   => "These stay, and can be parents. Any marked “leaving” fly off with the next brood, unless you pin them or choose them."
   :brood  => "These fly off with the next brood. Pin one to keep it in the pond."
   :drawer => "Each was the closest yet in its season, and can still be a parent."
 }

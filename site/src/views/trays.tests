@@ -1,4 +1,4 @@
-import test_tabs { css }
+import test_tabs { BrowserTab, css, open_tab, wait }
 import ../helpers { open_first_release, open_paired, open_pond, raise }
 import ../rules/dragonfly { name_of }
 import ../rules/keeper { plan_season }
@@ -53,7 +53,7 @@ test "a long game's drawer shows every record, each with its own season, parents
   }
 }
 
-test "a pinned dragonfly stays in the pond until it's let go, even from the light table" {
+test "a pinned dragonfly stays until it's let go and a brood is raised, even on the light table" {
   tab = open_paired()
   raise(tab)
   tab.click("Keep Rush")
@@ -63,6 +63,8 @@ test "a pinned dragonfly stays in the pond until it's let go, even from the ligh
   tab.click("Examine Rush")
   expect tab.texts(css(".report h2")) == ["Rush ♂"]
   tab.click("Keep Rush")
+  expect tab.count(css(".tray .name")) == 9 and tab.count(css(".fossil")) == 0
+  raise(open_tab("/"))
   expect tab.count(css(".tray .name")) == 8
   expect tab.count(css(".fossil")) == 1
 }
@@ -83,4 +85,112 @@ test "one click doesn't lose a dragonfly of an earlier brood" {
   tab.click("Pond")
   tab.click(click)
   expect tab.is_visible("Examine {name}")
+}
+
+const starting_eight = "Iris Reed Willow Alder Cress Flint Tansy Moss"
+
+fn names(tab: BrowserTab, selector: Str) -> Text {
+  tab.texts(css(selector)).map(name => name.cut(' ').0).join(" ")
+}
+
+// Opens the tray, and reads the names on its cards.
+fn cards_in(tab: BrowserTab, tray: Str) -> Text {
+  tab.click(tray)
+  names(tab, ".tray .name")
+}
+
+fn leaving(tab: BrowserTab) -> Text {
+  tab.click("Pond")
+  expect tab.texts(css(".leaving")).all(mark => mark == "leaving")
+  names(tab, ".slide:has(.leaving) .name")
+}
+
+test "a parent from an earlier brood has a card in the Pond tray, with a pin" {
+  tab = open_first_release()
+  expect cards_in(tab, "Pond") == "Fern Violet Ivy Rowan {starting_eight}" and leaving(tab) == ""
+  expect tab.texts(css(".tray .score"))[..4] == ["58.9%", "53.1%", "44.1%", "50.5%"]
+  tab.click("Keep Rowan")
+  tab.click("Reed as father")
+  expect cards_in(tab, "Pond") == "Fern Violet Ivy Rowan {starting_eight}" and leaving(tab) == ""
+}
+
+test "an unpinned dragonfly is marked as leaving, in every tab, until it's pinned again" {
+  (tab, other) = (open_first_release(), open_tab("/"))
+  before = cards_in(tab, "Pond")
+  tab.click("Examine Violet")
+  tab.click("Keep Violet")
+  expect cards_in(tab, "Pond") == before and leaving(tab) == "Violet"
+  expect tab.texts(css(".on-table .score")) == ["53.1%"]
+  expect tab.texts(css(".report h2")) == ["Violet ♀"] and tab.count(css(".living")) == 1
+  expect tab.has_text(css(".caption"), "“leaving” fly off with the next brood")
+  wait(1s)
+  expect cards_in(other, "Pond") == before and leaving(other) == "Violet"
+  tab.reload()
+  expect cards_in(tab, "Pond") == before and leaving(tab) == "Violet"
+  tab.click("Examine Violet")
+  expect tab.texts(css(".report h2")) == ["Violet ♀"]
+  tab.click("Keep Violet")
+  expect cards_in(tab, "Pond") == before and leaving(tab) == ""
+}
+
+test "on a phone or a laptop, no card moves when one is marked as leaving" {
+  tab = open_first_release()
+  tab.resize(each(390, 1280), 800)
+  tab.click("Pond")
+  tab.hover("Keep Violet")  // This scrolls to it, which the click would do otherwise.
+  before = tab.bounding_boxes(css(".slide"))
+  tab.click("Keep Violet")
+  expect tab.is_visible("leaving") and tab.bounding_boxes(css(".slide")) == before
+}
+
+test "a father who's replaced is leaving until he's chosen again, and then he stays" {
+  tab = open_first_release()
+  tab.click("Pond")
+  tab.click("Reed as father")
+  expect leaving(tab) == "Rowan"
+  tab.click("Rowan as father")
+  expect leaving(tab) == ""
+  raise(tab)
+  expect cards_in(tab, "Pond") == "Fern Violet Ivy Rowan {starting_eight}" and leaving(tab) == ""
+  tab.click("Logbook")
+  expect tab.texts(css("tbody td"))[..2] == ["4", "Fern × Rowan"]
+}
+
+test "raising a brood sends off all who are leaving" {
+  tab = open_first_release()
+  for click in ["Pond", "Keep Violet", "Reed as father"] { tab.click(click) }
+  expect leaving(tab) == "Violet Rowan"
+  raise(tab)
+  expect cards_in(tab, "Pond") == "Fern Ivy {starting_eight}"
+  others = cards_in(tab, "Brood") + cards_in(tab, "Drawer")
+  expect not others.contains("Violet") and not others.contains("Rowan")
+}
+
+test "one who's leaving takes no pin, and stays if there's none to spare" {
+  tab = open_first_release()
+  for name in "Sorrel Beck Otter Bryony Birch".words() { tab.click("Keep {name}") }
+  for click in ["Pond", "Keep Violet", "Brood", "Keep Pearl"] { tab.click(click) }
+  no_room = "The pond has room to keep 8. Let one go first."
+  expect tab.attribute("Keep Pearl", "aria-pressed") == "true" and not tab.is_visible(no_room)
+  tab.click("Pond")
+  tab.click("Keep Violet")
+  expect tab.is_visible(no_room) and leaving(tab) == "Violet"
+}
+
+test "those in the drawer or the latest brood aren't leaving, and just have their cards there" {
+  tab = open_first_release()
+  for click in ["Pond", "Keep Fern", "Keep Ivy", "Iris as mother"] { tab.click(click) }
+  expect cards_in(tab, "Pond") == "Violet Rowan {starting_eight}" and leaving(tab) == ""
+  expect cards_in(tab, "Drawer") == "Clover Fern Reed" and not tab.is_visible("leaving")
+  expect cards_in(tab, "Brood") == "Sorrel Beck Ivy Otter Bryony Birch Pearl Pike"
+  expect not tab.is_visible("leaving")
+}
+
+test "two tabs that let go of different dragonflies lose neither" {
+  (one, other) = (open_first_release(), open_tab("/"))
+  for tab in [one, other] { tab.click("Pond") }
+  one.click("Keep Violet")
+  other.click("Reed as father")
+  wait(1s)
+  expect leaving(one) == "Violet Rowan" and leaving(other) == "Violet Rowan"
 }
