@@ -159,6 +159,10 @@ fn Pond.everyone(self) -> List<Dragonfly> {
 // the pinned, and anyone else who'd have no card otherwise.
 pub fn Pond.residents(self) -> List<Dragonfly> {
   claim every one in result { @alive().has(one) }
+  claim every later in 0..result.size {
+    every earlier in 0..later { result[earlier] != result[later] }
+  }
+
   claim every one in @alive() {
     result.has(one) == (@kept.has(one) or not @has_card_anyway(one))
   }

@@ -15,6 +15,12 @@ pub fn cards(pond: Pond, tray: Tray) -> List<Dragonfly> {
     every earlier in 0..later { result[earlier].id != result[later].id }
   }
 
+  spec filed = pond.drawer.attempts
+  prove every later in 0..filed.size {
+    every earlier in 0..later { filed[earlier].likeness < filed[later].likeness }
+  }
+
+  prove every one in filed { pond.alive().has(one) }
   match tray {
     :pond => pond.residents() + pond.founders
     :brood => pond.brood
