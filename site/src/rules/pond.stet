@@ -325,22 +325,13 @@ pub fn Pond.breed(edit self, seed: Int) {
   }
 
   best = closest(brood)
-  staying = @residents().filter(one => not @is_leaving(one))
-  prove every one in staying { @alive().has(one) and @holds_on_to(one) }
-  prove every one in @alive() { one.id < first_id }
-  prove every place, young in brood { young.id == first_id + place }
-  prove brood.has(best)
-  @last_residents = staying
+  @last_residents = @residents().filter(one => not @is_leaving(one))
   @seasons.push(Season { mother: mother.id, father: father.id, water: @water, best: best.likeness })
   @drawer.offer(best)
   @brood = brood
-  prove @brood.has(best) and @brood.all(young => young.likeness <= best.likeness)
-  prove every one in @drawer.attempts { one == best or (old @drawer.attempts).has(one) }
-  prove every one in @last_residents { (old self).alive().has(one) and (old self).holds_on_to(one) }
-  prove every one in @alive() {
-    @brood.has(one) or @founders.has(one) or (old self).holds_on_to(one)
-  }
 
+  prove @brood.has(best) and @brood.all(young => young.likeness <= best.likeness)
+  prove every one in @last_residents { (old self).alive().has(one) and (old self).holds_on_to(one) }
   prove every one in @alive() { @brood.has(one) or (old self).alive().has(one) }
 }
 

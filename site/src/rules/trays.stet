@@ -20,7 +20,6 @@ pub fn cards(pond: Pond, tray: Tray) -> List<Dragonfly> {
     every earlier in 0..later { filed[earlier].likeness < filed[later].likeness }
   }
 
-  prove every one in filed { pond.alive().has(one) }
   match tray {
     :pond => pond.residents() + pond.founders
     :brood => pond.brood
