@@ -81,3 +81,9 @@ test "on a phone, the rules open at their beginning" {
   wait(1s)
   expect tab.bounding_box(css("dialog h2")).y >= tab.bounding_box(role(:dialog)).y
 }
+
+test "the next slate opens on the Pond tray, though the Drawer was open" {
+  tab = open_tab("/")
+  for click in ["Drawer", "Next slate", "Split it"] { tab.click(click) }
+  expect tab.is_visible("Slate 2") and tab.count(css(".tray-pond .slide")) == 8
+}
