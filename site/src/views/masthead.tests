@@ -1,6 +1,7 @@
 import test_tabs { css, open_tab, role, wait }
 import ../helpers { open_paired, open_pond, path_of, raise, saved_pond }
 import ../rules/pond { Pond }
+import ../rules/trays { Tray }
 import ../rules/wing { grow }
 import ./paths
 
@@ -86,4 +87,17 @@ test "the next slate opens on the Pond tray, though the Drawer was open" {
   tab = open_tab("/")
   for click in ["Drawer", "Next slate", "Split it"] { tab.click(click) }
   expect tab.is_visible("Slate 2") and tab.count(css(".tray-pond .slide")) == 8
+}
+
+test "a new slate looks as it would on a fresh visit, whatever was open and whichever tab split it" {
+  set_time_limit(120s)
+  (tab, other) = (open_paired(), open_tab("/"))
+  raise(tab)
+  for click in ["Pond", "Examine Iris", "Wing"] { tab.click(click) }
+  tab.click(Tray.all[each(0..Tray.all.size)].label)
+  splitter = each(tab, other)
+  splitter.click("Next slate")
+  splitter.click("Split it")
+  wait(1s)
+  expect tab.count(css(".tray-pond .slide")) == 8 and tab.screen() == open_tab("/").screen()
 }
