@@ -154,6 +154,7 @@ the other hints.
 - The starting pond, the drawer, the current parents and up to eight pinned dragonflies can always
   breed. The rest fly off when the next brood is raised.
 - A slate's number decides its fossil and its starting pond, so those are the same for everyone.
+- A new slate opens on the Pond tray, in every tab.
 
 ## The code
 

@@ -70,7 +70,10 @@ pub fn examine(id: Int) {
   if @chosen_lens == :slate { @chosen_lens = :overlay }
 }
 
-var chosen_tray = Tray.brood
+// A visit or a slate opens on the latest brood, or on the Pond until there is one.
+const opening_tray = Tray.brood
+
+var chosen_tray = opening_tray
 
 pub live tray = if @chosen_tray == :brood and @current.brood.is_empty() {
   Tray.pond
@@ -134,10 +137,11 @@ fn leave_slate(leaving: Int) {
   })
 }
 
-// Ids start over with each slate, whichever tab splits it.
+// Ids and trays start over with each slate, whichever tab splits it.
 task clear_the_table {
   restart on @current.slate
 
   @specimen_id = none
   @celebrated = none
+  @chosen_tray = opening_tray
 }
