@@ -1,5 +1,6 @@
 import json
 import test_tabs { BrowserTab, css, open_blank_tab, open_tab, wait }
+import ./rules/geometry { Point }
 import ./rules/pond { Pond }
 
 // Opens the page on a game that was saved earlier.
@@ -28,6 +29,13 @@ pub fn saved_pond(tab: BrowserTab) -> Pond {
 
 pub fn path_of(tab: BrowserTab, selector: Str) -> Text {
   tab.attribute(css(selector), "d") else panic("there's no such path")
+}
+
+pub fn read_corners(line: Str) -> List<Point> {
+  line.replace("M", "").replace("Z", "").split(' ').list().filter_map(pair => {
+    (x, y) = pair.cut(',')
+    Point { x: try x.to_int(), y: try y?.to_int() }
+  })
 }
 
 pub fn closed_loops(path: Str) -> Int { path.bytes.count(letter => letter == 'Z') }

@@ -1,20 +1,13 @@
 import test_tabs { css, open_tab }
-import ../helpers { closed_loops, open_paired, path_of, raise, saved_pond }
-import ../rules/geometry { Edge, Point, sides_of }
+import ../helpers { closed_loops, open_paired, path_of, raise, read_corners, saved_pond }
+import ../rules/geometry { Edge, sides_of }
 import ../rules/pond { Pond }
 import ../rules/wing { grow }
 
 with test_tabs
 
 // Reads a drawn loop back into its sides.
-fn read_ring(path: Str) -> List<Edge> {
-  corners = path.replace("M", "").replace("Z", "").split(' ').list().filter_map(pair => {
-    (x, y) = pair.cut(',')
-    Point { x: try x.to_int(), y: try y?.to_int() }
-  })
-
-  sides_of(corners)
-}
+fn read_ring(path: Str) -> List<Edge> { sides_of(read_corners(path)) }
 
 fn read_rings(path: Str) -> List<List<Edge>> {
   path[1..].split('M').list().map(ring => read_ring(ring))
