@@ -61,7 +61,8 @@ seeds.
 
 The count is the number of cells in that mesh, and it's **proved** that the six regions' counts add
 up to it. It's **tested** against Euler's formula for the net of veins, and against the cells that
-the page draws. Nothing is painted over those, apart from the labels on the map of regions.
+the page draws. Nothing is painted over those, apart from the borders and labels on the map of
+regions.
 
 ### Likeness is judged region by region, from shape and spacing
 
@@ -74,6 +75,10 @@ It's **proved** that each region is judged once, against the same region of the 
 scores follow from the measurements by those rules, rounded down. So is that shape or spacing scores
 100% just when those measurements are the same, and that a wing can't reach 95% while any region is
 under 70%. Taking the measurements is **only tested**, against the cells themselves.
+
+The Regions view draws a heavy border just where one region meets another. Its labels stand beside the
+wing and point to their regions, with type of at least 11 pixels and none over another. That's **only
+tested**, on screens from 320 to 1,920 pixels wide, and the look of the borders was checked by eye.
 
 ### A dragonfly's score is its wing's likeness to the fossil
 

@@ -6,6 +6,7 @@
 }
 
 .glass {
+  container-type: inline-size;
   overflow: hidden;
   border-radius: 8px;
   background: radial-gradient(ellipse at 50% 45%, #fffdf4 35%, #f5ead0 80%, #e6d5ae);
@@ -16,6 +17,7 @@
   box-shadow: none;
 }
 .glass.lens-alive { background: var(--pond-water); box-shadow: none; }
+.picture { position: relative; width: 100cqw; }
 svg { display: block; width: 100%; }
 
 .tracing {

@@ -4,7 +4,8 @@ import ../rules/dragonfly { Dragonfly }
 import ../rules/wing { Wing }
 import ./flight { Flight }
 import ./living_wing { LivingWing }
-import ./regions { RegionMap }
+import ./picture
+import ./regions { RegionLabels, RegionMap }
 import ./slate { Slate }
 import ./wing_art { WingArt }
 
@@ -12,15 +13,18 @@ pub view LightTable() {
   <section class="light-table" aria-label="Light table">
     <div class="glass lens-{game.lens.name}">
       <Zoomable label="Magnifier">
-        <svg viewBox="-3500 -3000 59000 23000" role="img" aria-label={description()}>
-          if game.lens != :slate
-              and game.specimen is some(one)
-              and game.specimen_wing is some(living) {
-            <Specimen one={one} living={living}/>
-          } else {
-            <Slate fossil={game.fossil} number={game.current.slate}/>
-          }
-        </svg>
+        <div class="picture">
+          <svg viewBox={picture.view_box()} role="img" aria-label={description()}>
+            if game.lens != :slate
+                and game.specimen is some(one)
+                and game.specimen_wing is some(living) {
+              <Specimen one={one} living={living}/>
+            } else {
+              <Slate fossil={game.fossil} number={game.current.slate}/>
+            }
+          </svg>
+          if game.lens == :regions { <RegionLabels/> }
+        </div>
       </Zoomable>
     </div>
     <div class="rail">

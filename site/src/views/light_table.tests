@@ -83,7 +83,7 @@ test "the stigma isn't painted over the veins between its cells" {
   expect tab.count(css(".living .cell ~ .stigma:not(.cell)")) == 0
 }
 
-// The map of regions is left out, since its labels have to lie on the wing.
+// The map of regions is left out, since its borders and pointers have to lie on the wing.
 test "wherever a wing is drawn, only its main veins go over its cells, so each can be counted" {
   tab = open_paired()
   raise(tab)

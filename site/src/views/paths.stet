@@ -3,7 +3,7 @@ import ../rules/geometry { Edge, Point, depth_at }
 import ../rules/mesh { Cell }
 import ../rules/wing { Wing }
 
-fn line(points: [Point]) -> Text { "M" + points.map(point => "{point.x},{point.y}").join(" ") }
+pub fn line(points: [Point]) -> Text { "M" + points.map(point => "{point.x},{point.y}").join(" ") }
 
 pub fn ring(sides: [Edge]) -> Text { line(sides.map(side => side.from)) + "Z" }
 
@@ -11,6 +11,17 @@ pub fn of_cells(cells: [Cell]) -> Text { cells.map(cell => ring(cell.sides)).joi
 
 pub fn main_veins(wing: Wing) -> Text {
   ring(wing.mesh.outline) + wing.frame.veins.map(vein => line(vein)).join("")
+}
+
+// The outline, and just those main veins that have a different region on each side.
+pub fn region_borders(wing: Wing) -> Text {
+  panels = wing.frame.panels
+  var borders = ring(wing.mesh.outline)
+  for i in 1..panels.size {
+    if panels[i].region != panels[i - 1].region { borders.add(line(panels[i].front)) }
+  }
+
+  borders
 }
 
 // The stigma is the dark patch that every dragonfly has on its leading edge, near the tip.

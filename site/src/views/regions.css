@@ -1,8 +1,31 @@
 .patch { fill-opacity: 0.62; stroke: #3a241055; stroke-width: 45px; }
-.borders { fill: none; stroke: #3a2410; stroke-width: 120px; stroke-linejoin: round; }
-.tag rect { fill: #161c1fdd; }
-.tag text { fill: var(--paper); font-size: 780px; text-anchor: middle; }
-.tag .figure { font-size: 900px; font-weight: 700; }
+.verge, .borders { fill: none; stroke-linejoin: round; stroke-linecap: round; }
+.verge { stroke: #fffdf4; stroke-width: 480px; }
+.borders { stroke: #3a2410; stroke-width: 200px; }
+.pointer { stroke: #161c1f; stroke-width: 120px; stroke-dasharray: 320px 180px; }
+.dot { fill: #161c1f; }
+
+.tag {
+  position: absolute;
+  translate: -50% -50%;
+  display: flex;
+  flex-direction: column;
+  align-items: center;
+  gap: 0.05em 0.35em;
+  padding: 0.12em 0.35em;
+  border-radius: 0.35em;
+  background: #161c1f;
+  color: var(--paper);
+  font-size: max(11px, 1.4cqw);
+  line-height: 1;
+  white-space: nowrap;
+}
+.tag.above { flex-direction: row; }
+.figure { font-weight: 700; }
+
+@container (max-width: 500px) {
+  .rest { display: none; }
+}
 
 .regions {
   display: grid;

@@ -1,30 +1,46 @@
 // The likeness of each region of the wing on the light table, as a map and as a list.
 import ../game
-import ../rules/frame { Region }
-import ../rules/geometry { Point }
+import ../rules/frame { Frame, Region }
+import ../rules/geometry { Point, depth_at }
 import ../rules/likeness { Score, percent }
 import ../rules/wing { Wing }
 import ./paths
+import ./picture
 
 // From red for a poor likeness to green for a close one. It changes fastest near the top, where it
 // matters.
 fn hue(score: Score) -> Int { max(score - 400, 0).pow(2) * 145 / 360_000 }
 
-table label_percent(region: Region) -> Int {
-  :leading => 20
+// The labels stand above and below the wing, in the same places for all, so that none can cover
+// another. The bottom right is left for the magnifier's buttons.
+table label_place(region: Region) -> Point {
+  :leading => Point { x: 5200, y: -1500 }
+  :outer   => Point { x: 25_000, y: -1500 }
+  :tip     => Point { x: 44_000, y: -1500 }
+  :heel    => Point { x: 4000, y: 17_300 }
+  :inner   => Point { x: 15_000, y: 17_300 }
+  :middle  => Point { x: 26_000, y: 17_300 }
+}
+
+table dot_percent(region: Region) -> Int {
+  :leading => 11
   :tip     => 55
+  :outer   => 48
   else     => 68
 }
 
-// A label goes midway between the region's borders, at a place along it where there's room.
-fn label_place(wing: Wing, region: Region) -> Point {
-  panel = wing.frame.panels.last_where(panel => panel.region == region)
-    else panic("a region has no panel")
-  station = panel.front.size * label_percent(region) / 100
-  Point { x: panel.front[station].x, y: (panel.front[station].y + panel.back[station].y) / 2 }
+// A label points at a dot midway between the region's borders, where there's room for one.
+fn dot_place(frame: Frame, region: Region) -> Point {
+  panels = frame.panels.filter(panel => panel.region == region)
+  back = panels[panels.size - 1].back
+  behind = back[back.size * dot_percent(region) / 100]
+  ahead = depth_at(panels[0].front, behind.x) else panic("a region's front border is too short")
+  Point { x: behind.x, y: (ahead + behind.y) / 2 }
 }
 
 pub view RegionMap(wing: Wing) {
+  borders = paths.region_borders(wing)
+
   for verdict in game.verdicts key verdict.region {
     <path
       class="patch"
@@ -32,14 +48,32 @@ pub view RegionMap(wing: Wing) {
       fill="hsl({hue(verdict.score())} 62% 58%)"
     />
   }
-  <path class="borders" d={paths.main_veins(wing)}/>
+  <path class="verge" d={borders}/>
+  <path class="borders" d={borders}/>
+  for region in Region.all {
+    dot = dot_place(wing.frame, region)
+    <path class="pointer" d={paths.line([label_place(region), dot])}/>
+    <circle class="dot" cx={dot.x} cy={dot.y} r="330"/>
+  }
+}
+
+// These lie over the map's <svg> and aren't in it, so that their type doesn't shrink with it.
+pub view RegionLabels() {
   for verdict in game.verdicts key verdict.region {
-    place = label_place(wing, verdict.region)
-    <g class="tag" transform="translate({place.x} {place.y})">
-      <rect x="-2750" y="-1150" width="5500" height="2300" rx="400"/>
-      <text y="-200">{verdict.region.label}</text>
-      <text y="780" class="figure">{percent(verdict.score())}</text>
-    </g>
+    place = label_place(verdict.region)
+    (word, rest) = verdict.region.label.cut(' ')
+    <div
+      class="tag"
+      class.above={place.y < 0}
+      style.left="{picture.percent_across(place)}%"
+      style.top="{picture.percent_down(place)}%"
+    >
+      <span>
+        {word}
+        if rest is some(more) { <span class="rest">" {more}"</span> }
+      </span>
+      <span class="figure">{percent(verdict.score())}</span>
+    </div>
   }
 }
 

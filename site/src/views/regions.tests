@@ -1,6 +1,7 @@
 import test_tabs { BrowserTab, css }
 import ../helpers { open_pond, path_of, read_corners }
-import ../rules/geometry { Edge, sides_of, turn }
+import ../rules/genes { Genome }
+import ../rules/geometry { Edge, sides_of, turn, winding }
 import ../rules/pond { Pond }
 import ../rules/wing { grow }
 
@@ -72,7 +73,9 @@ test "on any screen, each label has type of 11 pixels or more, and nothing cover
   tab = open_regions(4, each("Cress", "Alder", "Moss"))
   for width in [320, 360, 390, 600, 768, 940, 1280, 1920] {
     tab.resize(width, 800)
-    expect tab.bounding_boxes(css(".tag :not(rect)")).all(words => words.height >= 11.0)
+
+    // A label's lines are just as high as its type.
+    expect tab.bounding_boxes(css(".tag > *")).count(words => words.height >= 11.0) == 12
     (glass, labels) = (tab.bounding_box(css(".glass")), tab.bounding_boxes(css(".tag")))
     buttons = tab.bounding_boxes(css(".glass button"))
     expect labels.size == 6 and buttons.size == 3
@@ -81,5 +84,24 @@ test "on any screen, each label has type of 11 pixels or more, and nothing cover
       expect glass.x <= label.x and label.x + label.width <= glass.x + glass.width
       expect glass.y <= label.y and label.y + label.height <= glass.y + glass.height
     }
+  }
+}
+
+test "whatever the genes, each dot is in its own region" (genome: Genome) {
+  laid_out = Frame(genome)
+  for region in Region.all {
+    dot = dot_place(laid_out, region)
+    under = laid_out.panels.filter(panel => winding(sides_of(panel.corners()), dot) != 0)
+    expect under.map(panel => panel.region) == [region]
+  }
+}
+
+test "each label names its region, and lies on the end of the pointer to that region's dot" {
+  tab = open_regions(4, "Cress")
+  expect tab.texts(css(".tag > :first-child")) == tab.texts(css(".regions h3"))
+  tab.resize(390, 800)
+  (labels, dots) = (tab.bounding_boxes(css(".tag")), tab.bounding_boxes(css(".dot")))
+  for i, pointer in tab.bounding_boxes(css(".pointer")) {
+    expect labels.find_where(label => label.overlaps(pointer)) == i and dots[i].overlaps(pointer)
   }
 }
