@@ -43,16 +43,15 @@ svg { display: block; width: 100%; }
 }
 .rail .segmented { margin-inline-start: auto; }
 .key { margin: 0; font-variant-numeric: tabular-nums; }
-.key::before {
-  content: "";
+.swatch {
   display: inline-block;
   width: 1.1rem;
   margin-inline-end: 0.45rem;
   border-top: 3px solid;
   vertical-align: middle;
 }
-.fossil-key::before { color: #6aa9d8; }
-.living-key::before { color: #d0803a; }
+.fossil-key .swatch { color: #6aa9d8; }
+.living-key .swatch { color: #d0803a; }
 
 @media (max-width: 34rem) {
   .light-table { padding: 0.35rem; }

@@ -28,9 +28,11 @@ pub view LightTable() {
       </Zoomable>
     </div>
     <div class="rail">
-      <p class="key fossil-key">"Fossil, {game.fossil.cell_count()} cells"</p>
+      <p class="key fossil-key"><i class="swatch"></i>"Fossil, {game.fossil.cell_count()} cells"</p>
       if game.specimen is some(specimen) and game.specimen_wing is some(living) {
-        <p class="key living-key">"{specimen.name()}, {living.cell_count()} cells"</p>
+        <p class="key living-key">
+          <i class="swatch"></i>"{specimen.name()}, {living.cell_count()} cells"
+        </p>
       }
       <div class="segmented" role="group" aria-label="View">
         for lens in Lens.all {
