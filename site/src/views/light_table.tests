@@ -91,3 +91,9 @@ test "wherever a wing is drawn, only its main veins go over its cells, so each c
   expect tab.count(css(".glass .cells, .glass .cell")) > 0 and tab.count(css(".tray .cells")) == 8
   expect tab.count(css(".cells ~ :not(.veins), .cell ~ :not(.cell):not(.veins)")) == 0
 }
+
+test "a new slate's key counts the fossil's cells, with no blue mark" {
+  tab = open_tab("/")
+  for click in ["Drawer", "Next slate", "Split it"] { tab.click(click) }
+  expect tab.texts(css(".key")) == ["Fossil, 453 cells"] and tab.count(css(".swatch")) == 0
+}
