@@ -97,3 +97,16 @@ test "a new slate's key counts the fossil's cells, with no blue mark" {
   for click in ["Drawer", "Next slate", "Split it"] { tab.click(click) }
   expect tab.texts(css(".key")) == ["Fossil, 453 cells"] and tab.count(css(".swatch")) == 0
 }
+
+// The tracing is the only wing that's drawn in blue, and the shed wing the only one in amber.
+test "in every view, the key has both counts, and a wing's colour just if it's drawn in that" {
+  tab = open_tab("/")
+  tab.click("Examine Flint")
+  for lens in Lens.all {
+    tab.click(lens.label)
+    expect tab.texts(css(".key"))
+      == ["Fossil, {grow(Pond(1).fossil).cell_count()} cells", "Flint, 719 cells"]
+    expect tab.count(css(".living-key .swatch")) == tab.count(css(".glass .living"))
+    expect tab.count(css(".fossil-key .swatch")) == tab.count(css(".glass .tracing"))
+  }
+}
