@@ -160,6 +160,7 @@ the other hints.
   breed. The rest fly off when the next brood is raised.
 - A slate's number decides its fossil and its starting pond, so those are the same for everyone.
 - A new slate opens on the Pond tray, in every tab.
+- The key shows a wing's colour only in the views that draw it in that colour.
 
 ## The code
 

@@ -42,11 +42,13 @@ svg { display: block; width: 100%; }
   padding: 0.5rem 0 0 0.3rem;
 }
 .rail .segmented { margin-inline-start: auto; }
-.key { margin: 0; font-variant-numeric: tabular-nums; }
+
+/* A key has room for its swatch in every view, or the buttons could wrap in some and not others. */
+.key { margin: 0; padding-inline-start: 1.55rem; font-variant-numeric: tabular-nums; }
 .swatch {
   display: inline-block;
   width: 1.1rem;
-  margin-inline-end: 0.45rem;
+  margin-inline: -1.55rem 0.45rem;
   border-top: 3px solid;
   vertical-align: middle;
 }

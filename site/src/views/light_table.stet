@@ -28,10 +28,14 @@ pub view LightTable() {
       </Zoomable>
     </div>
     <div class="rail">
-      <p class="key fossil-key"><i class="swatch"></i>"Fossil, {game.fossil.cell_count()} cells"</p>
+      <p class="key fossil-key">
+        if game.lens.has_blue_fossil { <i class="swatch"></i> }
+        "Fossil, {game.fossil.cell_count()} cells"
+      </p>
       if game.specimen is some(specimen) and game.specimen_wing is some(living) {
         <p class="key living-key">
-          <i class="swatch"></i>"{specimen.name()}, {living.cell_count()} cells"
+          if game.lens.has_amber_wing { <i class="swatch"></i> }
+          "{specimen.name()}, {living.cell_count()} cells"
         </p>
       }
       <div class="segmented" role="group" aria-label="View">
@@ -63,7 +67,7 @@ fn description() -> Text {
 
 view Specimen(one: Dragonfly, living: Wing) {
   if game.lens != :alive { <Ruler/> }
-  if game.lens is :overlay | :regions { <g class="tracing"><WingArt wing={game.fossil}/></g> }
+  if game.lens.has_blue_fossil { <g class="tracing"><WingArt wing={game.fossil}/></g> }
   match game.lens {
     :alive => <Flight one={one} wing={living}/>
     :regions => <RegionMap wing={living}/>

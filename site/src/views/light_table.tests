@@ -110,3 +110,12 @@ test "in every view, the key has both counts, and a wing's colour just if it's d
     expect tab.count(css(".fossil-key .swatch")) == tab.count(css(".glass .tracing"))
   }
 }
+
+test "the views' buttons stay where they are as the key's marks come and go" {
+  tab = open_tab("/")
+  tab.resize(1024, 800)
+  tab.click("Examine Flint")
+  before = tab.bounding_box(css(".segmented"))
+  tab.click("Slate")
+  expect tab.bounding_box(css(".segmented")) == before
+}
