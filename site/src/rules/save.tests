@@ -64,6 +64,10 @@ test "nor is one that was written before one of the pond's fields was added" {
   expect read(with_checksum(forged)) == some(some(json.decode<Pond>(forged)))
 }
 
-test "the checksum is worked out as it was when it first came in" {
-  expect is_as_written(`{"checksum":2061964913,` + first_release.utf8_lossy().trim()[1..])
+test "an earlier version's save has the same dragonflies and scores, with or without a checksum" {
+  bare = first_release.utf8_lossy().replace("\n", "")
+  summed = `{"checksum":2061964913,` + bare[1..]
+  expect is_as_written(summed)
+  some(some(game)) = read(each(bare, summed)) else panic("the save was refused")
+  expect json.encode(game).replace(`,"last_residents":[]`, "") == bare
 }
