@@ -20,20 +20,6 @@ tried only in Chromium.
     stet prove          # proves the claims
     stet release        # writes the site to site/dist
 
-## Questions for the owner
-
-1. **Should there be an Undo for losing a dragonfly?** Once its brood has flown, one click on its pin
-   lets it go for good, unless it's a parent or in the drawer. So does choosing another parent in
-   place of one that's neither pinned nor in the drawer. Neither asks first.
-2. **Should a refused save keep its slate?** Starting again goes back to slate 1, and the old save
-   can only be reached with the browser's developer tools.
-3. **What should happen to old saves if growing or judging changes?** Their scores would be out of
-   date (see The code). They could be judged again, but that may undo records and wins.
-4. **Does cheating matter?** An edited save can have any slate number, lower figures in its logbook,
-   or, with a forged checksum, any score. No check in the browser can wholly stop that.
-5. **Should a save outlast a crash?** Stet's guide says that a browser that's killed can lose the last
-   minute of saves. Its `:unsent` storage wouldn't, but existing games would have to be moved there.
-
 ## The rules that it keeps
 
 The proofs are about calls that return, so none says that growing a wing succeeds. They stop at the
@@ -94,7 +80,14 @@ most of those wings have flown. They're only checked not to beat the drawer's be
 
 When a save is refused, the page says so, and allows no move until you choose to start again at slate
 1. The save is then set aside in the browser's storage as `pond.unread`, and later ones as
-`pond.unread.2` and so on. That's **only tested**.
+`pond.unread.2` and so on. That's **only tested**. A tab that already has a saved game open plays on
+with that one, and sets the refused save aside at its next move.
+
+### Old saves keep loading
+
+A game saved by any earlier version loads, with the same dragonflies, wings and scores. A change to
+growing or judging must leave those as they were. This is **only tested**, on one game from the first
+release, with and without a checksum, and by its scores rather than its cells.
 
 ### Every fossil is grown from genes in the starting pond
 
@@ -137,7 +130,8 @@ It's **proved** that, until you move to the next slate:
   in the drawer.
 
 That the page draws those cards and marks, after a reload and in another tab too, is **only tested**.
-So is their order: a new card goes just before the starting pond's, and the rest keep theirs.
+So are which tray has each card, and their order: a new card goes just before the starting pond's,
+and the rest keep their order.
 
 ### The game can be won
 
@@ -162,6 +156,14 @@ the other hints.
 - A new slate opens on the Pond tray, in every tab.
 - The key shows a wing's colour only in the views that draw it in that colour.
 
+## Limits
+
+- Starting again after a refused save goes to slate 1, whichever slate that save was on.
+- An edited save can have any slate number, lower figures in its logbook or, with a forged checksum,
+  any score. Cheating doesn't matter in a game for one.
+- A browser that's killed may lose its last minute of play.
+- An earlier version of the page doesn't know who's leaving, and loses them if it saves the game.
+
 ## The code
 
 - `site/src/rules/` has no vars or views. `genes` and `traits` lead to a `frame` of main veins, whose
@@ -170,9 +172,8 @@ the other hints.
   `save` writes and reads it.
 - `site/src/game.stet` has the state, and `site/src/views/` draws it.
 - A save holds each wing's genes, water, seed and score, and not its cells. So a change to how wings
-  grow or are judged leaves the scores in old saves out of date: those with a checksum would be
-  trusted, and those without one refused. The test of `site/src/golden/first_release.json` fails if a
-  change moves any score in that game.
+  grow or are judged has to leave saved wings growing and scoring as they did. The test of
+  `site/src/golden/first_release.json` fails if a change moves any score in that game.
 
 The page uses Stet's look, zoomable, data_table, tabs, dialog, toasts, tooltips and icons. The regions
 and the traits aren't data_tables, since they're small fixed sets of tiles with nothing to sort, and
