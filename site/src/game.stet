@@ -53,11 +53,11 @@ pub live verdicts: List<Verdict> = if @specimen_wing is some(living) {
 }
 
 pub table Lens | label: Str | has_blue_fossil: Bool | has_amber_wing: Bool {
-  overlay      | "Overlay" | true | true
-  regions      | "Regions" | true | false
-  wing         | "Wing" | false | true
-  alive        | "Alive" | false | false
-  slate        | "Slate" | false | false
+  overlay      | "Overlay"  | true                  | true
+  regions      | "Regions"  | true                  | false
+  wing         | "Wing"     | false                 | true
+  alive        | "Alive"    | false                 | false
+  slate        | "Slate"    | false                 | false
 }
 
 var chosen_lens = Lens.overlay
