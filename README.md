@@ -4,8 +4,8 @@ A split slate shows one perfect wing. Breed the dragonflies in your pond until o
 
 1. **Compare.** Pick a shed wing to lay it over the fossil on the light table. The notes below it
    score six regions, and say how each trait differs.
-2. **Pair.** Choose a mother and a father. The page warns you if neither has a gene that the fossil
-   needs, and says who does.
+2. **Pair.** Choose a mother and a father. The forecast gives their young's odds of matching each
+   trait, and where there's no chance, it says what would help.
 3. **Rear.** Set the food and the warmth, and raise a brood of eight. Food makes the cells finer, and
    warmth draws them out.
 
@@ -145,6 +145,30 @@ That the goal can be reached in good time is **only tested**: a scripted keeper 
 first four slates within 30 seasons. It's **proved** that a warning about a missing gene always
 names someone. That it warns of the right genes and names the right carriers is only tested, as are
 the other hints.
+
+### The forecast gives the true odds of the next brood
+
+With both parents chosen, it shows their copies of each gene against the fossil's, and how many young
+in four would fall under, match and go over each trait in the chosen water. No young turns out in a way
+that had no chance. It gives the chance of a twin, for one young and for the brood, rounded down.
+
+### A trait is out of reach just when no descendant could match it
+
+Where no young could match a trait, the forecast gives the first reason that's true:
+
+1. **Change the water.** It offers the setting with the best odds, or the lower on a tie.
+2. **In a later brood.** Descendants of just these two could match it, in some water.
+3. **Out of reach.** It names the three best-scoring carriers of the fossil's form in the whole pond,
+   with the elder first on a tie, and marks any who's leaving. A click on a name shows that one's card.
+
+Once a parent is chosen, each card of the other sex says how many traits are in reach with that parent.
+
+### The controls stay in view
+
+At 1280 by 800 and 1366 by 650, the water, the twin's chance and "Raise a brood" are always in view.
+One click shows the whole forecast, together with those and at least four cards. At 390 by 800 the
+forecast is next to the water, in type of at least 11 pixels, and a card stays in view when its wing
+is tapped. No card moves when its figure appears.
 
 ## Choices where the brief was silent
 
