@@ -1,6 +1,6 @@
 // What genes and a youth underwater add up to.
 import json { Json }
-import ./genes { Gene, Genome }
+import ./genes { Gene, Genome, Level }
 
 pub type Step = Int where 0 <= it <= 4
 
@@ -29,10 +29,14 @@ pub table Trait | gene: Gene? | less: Str  | more: Str   | meaning: Str {
   grain         | none        | "upright"  | "drawn out" | "Warm water draws cells out lengthwise"
 }
 
-// A step of food is worth half a step of the gene for cells.
 pub fn Origin.strength(self, of: Trait) -> Int {
   gene = of.gene else return @youth.warmth
-  if gene == :cells { 2 * @genome.level(gene) + @youth.food } else { @genome.level(gene) }
+  @youth.strength(gene, @genome.level(gene))
+}
+
+// How strongly a gene shows in this water. A step of food is worth half a step of the gene for cells.
+pub fn Youth.strength(self, gene: Gene, level: Level) -> Int {
+  if gene == :cells { 2 * level + @food } else { level }
 }
 
 // Whether every trait is as strong as in the other, so that only chance can tell their wings apart.
