@@ -1,8 +1,9 @@
 import json
+import random
 import ../helpers { first_release }
 import ./advice { remark }
-import ./genes { Pair }
-import ./samples { origin_of }
+import ./genes { Gene, Pair, cross }
+import ./samples { middling, origin_of }
 
 fn pairing_of(pond: Pond) -> Pairing { chosen_pairing(pond) else panic("a parent is missing") }
 
@@ -90,3 +91,50 @@ test "the broods that a pond raises come out as forecast" {
     }
   }
 }
+
+fn fossils_own(fossil: Origin) -> Pairing {
+  Pairing { mother: fossil.genome, father: fossil.genome, fossil }
+}
+
+// Slate 2's fossil, but for a middling copy of length in each parent, a middling copy of fork in
+// the mother, and an open copy of rim in the father.
+fn nearly_the_fossils_own() -> Pairing {
+  var pairing = fossils_own(Pond(2).fossil)
+  pairing.mother.pairs[Int(Gene.length)].from_mother = 1
+  pairing.father.pairs[Int(Gene.length)].from_father = 1
+  pairing.mother.pairs[Int(Gene.fork)].from_father = 1
+  pairing.father.pairs[Int(Gene.rim)].from_mother = 0
+  pairing
+}
+
+test "a twin's chance is that of every trait matching at once" {
+  expect fossils_own(Pond(2).fossil).twin_rarity(Youth {}) == 1
+  expect fossils_own(Pond(2).fossil).twin_rarity(Youth { warmth: 3 }) is none
+  expect nearly_the_fossils_own().twin_rarity(Youth {}) == 16
+  expect pairing_of(cress_and_moss()).twin_rarity(Youth {}) is none
+}
+
+test "the rarest twin needs the right copy of every gene from both parents" {
+  hybrid = Genome { pairs: List.filled(8, Pair { from_mother: 0, from_father: 1 }) }
+  pairing = Pairing { mother: hybrid, father: hybrid, fossil: origin_of(middling()) }
+  expect pairing.twin_rarity(Youth {}) == 65_536
+}
+
+test "twins are bred as often as forecast" {
+  pairing = nearly_the_fossils_own()
+  var rng = random.new(1)
+  twins = List.filled_by(
+    2000,
+    _ => List
+      .filled_by(brood_size, _ => {
+        origin_of(cross(pairing.mother, pairing.father, edit rng)).is_twin_of(pairing.fossil)
+      })
+      .count(is_twin => is_twin),
+  )
+  expect is_as_expected(twins.sum(), 2000 * brood_size, 1.0 / 16.0)
+  expect is_as_expected(twins.count(in_brood => in_brood > 0), 2000, 0.403)
+}
+
+// These were worked out with exact fractions, for each rarity that a twin can have.
+expect List.filled_by(17, doublings => chance_in_brood(1 << doublings))
+  == [1000, 996, 899, 656, 403, 224, 118, 60, 30, 15, 7, 3, 1, 0, 0, 0, 0]
