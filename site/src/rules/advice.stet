@@ -1,8 +1,9 @@
 // What the keeper notices: how a wing differs from the fossil, and what a pair can never breed.
 import ./dragonfly { Dragonfly }
+import ./forecast { Pairing }
 import ./genes { Gene, Genome, Level, Pair }
 import ./pond { Pond }
-import ./traits { Origin, Trait }
+import ./traits { Origin, Setting, Step, Trait, Youth }
 
 // How many steps a trait is above the fossil's. Half a step of cell size, from food, counts as one.
 pub fn excess(of: Trait, living: Origin, fossil: Origin) -> Int {
@@ -23,6 +24,38 @@ pub fn remark(of: Trait, living: Origin, fossil: Origin) -> Text {
     2 => "too {word}"
     else => "far too {word}"
   }
+}
+
+// Why no young of the next brood could match a trait.
+pub type Obstacle = water(Setting) | later_brood | out_of_reach
+
+const every_step: List<Step> = [0, 1, 2, 3, 4]
+
+// This is none if some young could match.
+pub fn obstacle(of: Trait, pairing: Pairing, water: Youth) -> Obstacle? {
+  if pairing.odds(of, water).matching > 0 { return none }
+
+  var best: Setting? = none, best_odds = 0
+  for step in every_step {
+    setting: Setting = if of == :grain { :warmth(step) } else { :food(step) }
+    matching = pairing.odds(of, water.adjusted(setting)).matching
+    if matching > best_odds { (best, best_odds) = (setting, matching) }
+  }
+
+  if best is some(setting) { return :water(setting) }
+  if is_in_reach(of, pairing) { :later_brood } else { :out_of_reach }
+}
+
+// Whether some descendant of just these two could match the trait, in some water. A grandchild can
+// have any two of the pair's four copies of a gene, or one of them twice.
+pub fn is_in_reach(of: Trait, pairing: Pairing) -> Bool {
+  gene = of.gene else return true
+  (hers, his) = (pairing.mother.pair(gene), pairing.father.pair(gene))
+  copies = [hers.from_mother, hers.from_father, his.from_mother, his.from_father]
+  goal = pairing.fossil.strength(of)
+  every_step.any(food => {
+    copies.any(one => copies.any(other => Youth { food }.strength(gene, one + other) == goal))
+  })
 }
 
 // A gene that a pair lacks, and those in the starting pond who could bring it back.

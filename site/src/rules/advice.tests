@@ -1,5 +1,5 @@
+import ./forecast { cress_and_moss, fern_and_rowan, four_young, pairing_of }
 import ./samples { middling, middling_but, origin_of }
-import ./traits { Youth }
 
 fn pair(from_mother: Int, from_father: Int) -> Pair { Pair { from_mother, from_father } }
 
@@ -67,4 +67,81 @@ test "a pair that lacks a gene is sent to those who carry it" {
     == [(:length, "Iris"), (:cells, "Willow Alder Tansy")]
   pond.toggle_parent(0)
   expect lacks(pond).all(lack => lack.gene != :length)
+}
+
+fn obstacles(pond: Pond, water: Youth = Youth {}) -> List<(Trait, Obstacle)> {
+  Trait.all.filter_map(of => (of, try obstacle(of, pairing_of(pond), water)))
+}
+
+test "a trait that no young could match gets the first reason that's true" {
+  var pond = cress_and_moss()
+  expect obstacles(pond) == [
+    (:length, :out_of_reach),
+    (:heel, :later_brood),
+    (:arch, :later_brood),
+    (:cells, :out_of_reach),
+    (:rim, :later_brood),
+    (:grain, :water(:warmth(4))),
+  ]
+
+  expect obstacle(:grain, pairing_of(pond), Youth { warmth: 4 }) is none
+  pond.toggle_parent(0)
+  expect obstacle(:length, pairing_of(pond), Youth {}) == :later_brood
+}
+
+test "the food that's offered has the best odds, and isn't just the nearest with a chance" {
+  pond = fern_and_rowan()
+  expect obstacles(pond) == [(:breadth, :later_brood), (:reach, :later_brood)]
+  expect obstacle(:cells, pairing_of(pond), Youth { food: each(1, 3) }) == :water(:food(0))
+}
+
+// The fossil is middling, and grew up on fair food.
+fn with_cells(hers: Pair, his: Pair) -> Pairing {
+  var pairing = Pairing { mother: middling(), father: middling(), fossil: origin_of(middling()) }
+  pairing.mother.pairs[Int(Gene.cells)] = hers
+  pairing.father.pairs[Int(Gene.cells)] = his
+  pairing
+}
+
+// Half of these young match on scarce food, and the other half on teeming.
+expect obstacle(:cells, with_cells(pair(0, 2), pair(1, 1)), Youth { food: 3 }) == :water(:food(0))
+
+// Here it's a quarter on fair food, and half on teeming.
+expect obstacle(:cells, with_cells(pair(0, 1), pair(0, 1)), Youth { food: 1 }) == :water(:food(4))
+
+// Food is worth one step of the gene either way, so it's no help to young who are two steps off.
+expect obstacle(:cells, with_cells(pair(0, 0), pair(0, 0)), Youth {}) == :out_of_reach
+
+fn matches_among(genomes: [Genome], of: Trait, water: Youth, fossil: Origin) -> Int {
+  genomes.count(genome => remark(of, origin_of(genome, water), fossil) == "matches")
+}
+
+// This breeds two generations in all 25 waters, and reads their notes.
+fn obstacle_by_breeding(of: Trait, pairing: Pairing, water: Youth) -> Obstacle? {
+  young = four_young(pairing.mother, pairing.father)
+  if matches_among(young, of, water, pairing.fossil) > 0 { return none }
+
+  waters = List.filled_by(25, i => Youth { food: i / 5, warmth: i % 5 })
+  ranked = waters
+    .filter(other => other.food == water.food or other.warmth == water.warmth)
+    .sorted_by(other => -matches_among(young, of, other, pairing.fossil))
+  if waters.any(other => matches_among(young, of, other, pairing.fossil) > 0) {
+    return :water(
+      if ranked[0].food != water.food { :food(ranked[0].food) } else { :warmth(ranked[0].warmth) }
+    )
+  }
+
+  grandchildren = young.flat_map(one => young.flat_map(other => four_young(one, other)))
+  if waters.any(other => matches_among(grandchildren, of, other, pairing.fossil) > 0) {
+    :later_brood
+  } else {
+    :out_of_reach
+  }
+}
+
+test "each reason agrees with breeding the pair" (pairing: Pairing, water: Youth) {
+  set_time_limit(120s)
+  for of in Trait.all {
+    expect obstacle(of, pairing, water) == obstacle_by_breeding(of, pairing, water)
+  }
 }

@@ -5,16 +5,16 @@ import ./advice { remark }
 import ./genes { Gene, Pair, cross }
 import ./samples { middling, origin_of }
 
-fn pairing_of(pond: Pond) -> Pairing { chosen_pairing(pond) else panic("a parent is missing") }
+pub fn pairing_of(pond: Pond) -> Pairing { chosen_pairing(pond) else panic("a parent is missing") }
 
-fn cress_and_moss() -> Pond {
+pub fn cress_and_moss() -> Pond {
   var pond = Pond(4)
   pond.toggle_parent(4)
   pond.toggle_parent(7)
   pond
 }
 
-fn fern_and_rowan() -> Pond { json.decode<Pond>(first_release) }
+pub fn fern_and_rowan() -> Pond { json.decode<Pond>(first_release) }
 
 // Each trait's under, match and over, as three digits.
 fn all_odds(pairing: Pairing, water: Youth = Youth {}) -> Text {
@@ -39,7 +39,7 @@ test "food moves the odds for cells, and warmth those for grain" {
 }
 
 // Between them, these four have every way of getting any one gene.
-fn four_young(mother: Genome, father: Genome) -> List<Genome> {
+pub fn four_young(mother: Genome, father: Genome) -> List<Genome> {
   List.filled_by(4, way => Genome {
     pairs: List.filled_by(8, i => Pair {
       from_mother: if way < 2 { mother.pairs[i].from_mother } else { mother.pairs[i].from_father },

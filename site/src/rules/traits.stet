@@ -12,6 +12,16 @@ pub fn Youth.celsius(self) -> Int { 14 + 3 * @warmth }
 
 pub fn Youth.food_name(self) -> Str { ["scarce", "lean", "fair", "rich", "teeming"][@food] }
 
+// A place for one of the water's two sliders.
+pub type Setting = food(Step) | warmth(Step)
+
+pub fn Youth.adjusted(self, setting: Setting) -> Youth {
+  match setting {
+    :food(food) => Youth { ..self, food }
+    :warmth(warmth) => Youth { ..self, warmth }
+  }
+}
+
 // All that's needed to grow a wing. The seed stands for chance, which places each cell.
 pub data Origin { genome: Genome, youth: Youth, seed: Int }
 pub Origin is Json
