@@ -58,6 +58,18 @@ pub fn is_in_reach(of: Trait, pairing: Pairing) -> Bool {
   })
 }
 
+// How many traits would be in reach if this one were paired with the chosen parent of the other sex.
+pub fn traits_in_reach(pond: Pond, one: Dragonfly) -> Int? {
+  (mother, father) = match one.sex() {
+    :female => (one, try pond.father)
+    :male => (try pond.mother, one)
+  }
+
+  pairing =
+    Pairing { mother: mother.origin.genome, father: father.origin.genome, fossil: pond.fossil }
+  Trait.all.count(of => is_in_reach(of, pairing))
+}
+
 // A gene that a pair lacks, and those in the starting pond who could bring it back.
 pub data Lack { key gene: Gene, carriers: List<Dragonfly> }
 

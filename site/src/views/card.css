@@ -1,4 +1,5 @@
 .slide {
+  --button-height: 1.5rem;
   position: relative;
   border: 1px solid var(--seam);
   border-radius: 8px;
@@ -32,17 +33,22 @@ svg {
 }
 .outline { fill: none; stroke: #3b7fb3; stroke-width: 300px; }
 
+/* The rows have fixed heights, so that no card moves when its figure appears. */
 .label {
-  display: flex;
+  display: grid;
+  grid-template: var(--button-height) 0.95rem / auto minmax(0, 1fr) auto;
   align-items: center;
-  gap: 0.4rem;
-  min-height: 2rem;
-  padding: 0.15rem 0.25rem 0.15rem 0.55rem;
+  gap: 0 0.4rem;
+  padding: 2px 0.25rem 0 0.55rem;
+  line-height: 1.15;
+  white-space: nowrap;
 }
-.name { font-family: var(--font-heading); font-size: 1rem; white-space: nowrap; }
-.score { color: var(--amber); font-size: 0.78rem; font-variant-numeric: tabular-nums; }
-.words { display: grid; flex: 1; min-width: 0; line-height: 1.15; }
-.parent { padding-inline: 0.5rem; text-transform: capitalize; }
+.label :global(.dots) { grid-row: span 2; }
+.name { font-family: var(--font-heading); font-size: 1rem; }
+.score, .in-reach { grid-area: 2 / 2 / 3 / 4; font-variant-numeric: tabular-nums; }
+.score { justify-self: start; color: var(--amber); font-size: 0.78rem; }
+.in-reach { justify-self: end; color: #c5d6d2; font-size: 0.7rem; }
+.parent { height: 100%; min-height: 0; padding: 0 0.5rem; text-transform: capitalize; }
 .parent[aria-pressed="true"] {
   border-color: var(--amber);
   background: var(--amber);
@@ -52,7 +58,7 @@ svg {
 .ticket {
   position: absolute;
   right: 0.25rem;
-  bottom: 2.6rem;
+  bottom: calc(var(--button-height) + 1.3rem);
   padding: 0 0.35rem;
   border-radius: 3px;
   background: #57290a;
@@ -64,7 +70,7 @@ svg {
 .pin {
   position: absolute;
   left: 0;
-  bottom: 2.35rem;
+  bottom: calc(var(--button-height) + 1.05rem);
   display: grid;
   place-items: center;
   width: 1.7rem;
@@ -82,8 +88,14 @@ svg {
 }
 @keyframes unfurl { from { opacity: 0; transform: scale(0.35, 0.1) rotate(18deg); } }
 
+@media (pointer: coarse) {
+  .slide { --button-height: 2.25rem; }
+}
+
 @media (max-width: 34rem) {
-  .label { gap: 0.3rem; padding-inline-start: 0.35rem; }
+  .label :global(.dots) { grid-row: 1; }
+  .score { grid-column-start: 1; }
+  .label { column-gap: 0.3rem; padding-inline-start: 0.35rem; }
   .name { overflow: hidden; font-size: 0.88rem; text-overflow: ellipsis; }
   .parent { padding-inline: 0.3rem; font-size: 0.75rem; }
 }

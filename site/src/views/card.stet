@@ -1,5 +1,6 @@
 import icons { Icon }
 import ../game
+import ../rules/advice { traits_in_reach }
 import ../rules/dragonfly { Dragonfly }
 import ../rules/likeness { percent }
 import ../rules/wing { grow }
@@ -38,10 +39,8 @@ pub view Card(one: Dragonfly) {
     }
     <div class="label">
       <TraitDots origin={@origin}/>
-      <div class="words">
-        <span class="name">"{one.name()} {one.sex().sign}"</span>
-        <span class="score">{percent(one.likeness)}</span>
-      </div>
+      <span class="name">"{one.name()} {one.sex().sign}"</span>
+      <span class="score">{percent(one.likeness)}</span>
       <button
         class="small parent"
         aria-label="{one.name()} as {one.sex().role}"
@@ -50,6 +49,9 @@ pub view Card(one: Dragonfly) {
       >
         {one.sex().role}
       </button>
+      if traits_in_reach(game.current, one) is some(count) {
+        <span class="in-reach">"{count} of 9 in reach"</span>
+      }
     </div>
   </li>
 }

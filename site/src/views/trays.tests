@@ -194,3 +194,41 @@ test "two tabs that let go of different dragonflies lose neither" {
   wait(1s)
   expect leaving(one) == "Violet Rowan" and leaving(other) == "Violet Rowan"
 }
+
+// Each card's name and figure, for those that have one.
+fn figures(tab: BrowserTab) -> Text {
+  cards = names(tab, ".slide:has(.in-reach) .name").words().list()
+  counts = tab.texts(css(".in-reach")).map(figure => figure.replace(" of 9 in reach", ""))
+  List.filled_by(cards.size, i => "{cards[i]} {counts[i]}").join(", ")
+}
+
+test "once a parent is chosen, each possible mate's card says how many traits are in reach" {
+  tab = open_pond(Pond(4))
+  expect figures(tab) == ""
+  tab.click("Cress as mother")
+  expect figures(tab) == "Reed 6, Alder 7, Flint 7, Moss 7" and tab.is_visible("6 of 9 in reach")
+  tab.click("Moss as father")
+  expect figures(tab) == "Iris 8, Reed 6, Willow 7, Alder 7, Cress 7, Flint 7, Tansy 8, Moss 7"
+  tab.click("Cress as mother")
+  expect figures(tab) == "Iris 8, Willow 7, Cress 7, Tansy 8"
+}
+
+test "the figures are in every tray, and no card moves when they appear" {
+  tab = open_first_release()
+  (width, height) = each((320, 568), (390, 800), (1366, 650))
+  tab.resize(width, height)
+  for (tray, her) in [("Brood", "Sorrel"), ("Drawer", "Clover"), ("Pond", "Fern")] {
+    tab.click(tray)
+    expect tab.count(css(".in-reach")) == tab.count(css(".slide"))
+    for click in ["{her} as mother"; 2] {
+      tab.hover(click)
+      before = tab.bounding_boxes(css(".slide"))
+      tab.click(click)
+      expect tab.bounding_boxes(css(".slide")) == before
+    }
+
+    tab.click("{her} as mother")
+    scores = tab.bounding_boxes(css(".score"))
+    for i, figure in tab.bounding_boxes(css(".in-reach")) { expect not figure.overlaps(scores[i]) }
+  }
+}
