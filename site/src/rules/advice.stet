@@ -58,15 +58,36 @@ pub fn is_in_reach(of: Trait, pairing: Pairing) -> Bool {
   })
 }
 
-// How many traits would be in reach if this one were paired with the chosen parent of the other sex.
+// The three best-scoring dragonflies that have a copy of the fossil's form of a gene.
+pub fn best_carriers(pond: Pond, gene: Gene) -> List<Dragonfly> {
+  // There's always someone to turn to.
+  claim 1 <= result.size <= 3
+
+  form = pond.fossil.genome.pair(gene).from_mother
+  var carriers = List<Dragonfly>()
+  for one in pond.everyone() {
+    if one.origin.genome.pair(gene).has(form) { carriers.push_unique(one) }
+  }
+
+  carriers.sort_by(one => (-one.likeness, one.id))
+  carriers.truncate(3)
+  carriers
+}
+
+// How many traits would be in reach if this one were paired with the chosen parent of the other
+// sex.
 pub fn traits_in_reach(pond: Pond, one: Dragonfly) -> Int? {
   (mother, father) = match one.sex() {
     :female => (one, try pond.father)
     :male => (try pond.mother, one)
   }
 
-  pairing =
-    Pairing { mother: mother.origin.genome, father: father.origin.genome, fossil: pond.fossil }
+  pairing = Pairing {
+    mother: mother.origin.genome,
+    father: father.origin.genome,
+    fossil: pond.fossil,
+  }
+
   Trait.all.count(of => is_in_reach(of, pairing))
 }
 

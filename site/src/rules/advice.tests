@@ -1,3 +1,4 @@
+import json
 import ./forecast { cress_and_moss, fern_and_rowan, four_young, pairing_of }
 import ./samples { middling, middling_but, origin_of }
 
@@ -144,4 +145,27 @@ test "each reason agrees with breeding the pair" (pairing: Pairing, water: Youth
   for of in Trait.all {
     expect obstacle(of, pairing, water) == obstacle_by_breeding(of, pairing, water)
   }
+}
+
+fn carriers(pond: Pond, gene: Gene) -> Text {
+  best_carriers(pond, gene).map(one => "{one.name()} {one.likeness}").join(", ")
+}
+
+test "the best three carriers are named, or as many as there are, from the whole pond" {
+  expect carriers(Pond(4), :length) == "Iris 445"
+  expect carriers(Pond(4), :cells) == "Willow 359, Alder 267, Tansy 257"
+  expect carriers(fern_and_rowan(), :reach) == "Bryony 638, Pike 604, Beck 599"
+  expect carriers(fern_and_rowan(), :breadth) == "Clover 666, Bryony 638, Pearl 621"
+}
+
+test "a carrier with several cards is named once, and the elder goes first on a tie" {
+  var pond = fern_and_rowan()
+  _ = pond.toggle_kept(28)
+  pond.toggle_parent(28)
+
+  // Bryony, who's now pinned and the mother, ties with Beck, who's older, and Pike, who's younger.
+  tied = json.encode(pond)
+    .replace(`"likeness":604`, `"likeness":638`)
+    .replace(`"likeness":599`, `"likeness":638`)
+  expect carriers(json.decode<Pond>(tied), :reach) == "Beck 638, Bryony 638, Pike 638"
 }

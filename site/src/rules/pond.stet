@@ -151,7 +151,8 @@ pub fn Pond.find(self, id: Int) -> Dragonfly? {
   try @everyone().first_where(one => one.id == id)
 }
 
-fn Pond.everyone(self) -> List<Dragonfly> {
+// Some are listed more than once.
+pub fn Pond.everyone(self) -> List<Dragonfly> {
   @founders + @kept + @brood + @drawer.attempts + @parents() + @last_residents
 }
 
