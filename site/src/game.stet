@@ -3,6 +3,7 @@ import storage
 import widgets/dialog
 import widgets/toasts
 import ./rules/dragonfly { Dragonfly }
+import ./rules/forecast { chosen_pairing }
 import ./rules/likeness { Verdict, judge }
 import ./rules/pond { Pond, closest, most_kept }
 import ./rules/save
@@ -40,6 +41,8 @@ pub fn start_again() {
 // Growing is slow, so the wing follows just its origin, and not every change to the pond.
 live fossil_origin = @current.fossil
 pub live fossil = grow(@fossil_origin)
+
+pub live pairing = chosen_pairing(@current)
 
 // The specimen is the dragonfly whose wing is on the light table.
 var specimen_id: Int? = none

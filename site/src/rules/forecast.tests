@@ -92,13 +92,13 @@ test "the broods that a pond raises come out as forecast" {
   }
 }
 
-fn fossils_own(fossil: Origin) -> Pairing {
+pub fn fossils_own(fossil: Origin) -> Pairing {
   Pairing { mother: fossil.genome, father: fossil.genome, fossil }
 }
 
 // Slate 2's fossil, but for a middling copy of length in each parent, a middling copy of fork in
 // the mother, and an open copy of rim in the father.
-fn nearly_the_fossils_own() -> Pairing {
+pub fn nearly_the_fossils_own() -> Pairing {
   var pairing = fossils_own(Pond(2).fossil)
   pairing.mother.pairs[Int(Gene.length)].from_mother = 1
   pairing.father.pairs[Int(Gene.length)].from_father = 1

@@ -3,17 +3,17 @@ import ../game
 import ../rules/advice { Lack, lacks }
 import ../rules/dragonfly { Dragonfly, Sex }
 import ../rules/traits { Youth }
+import ./forecast { TwinChance }
 
 pub view Nursery() {
-  live is_paired = game.current.mother is not none and game.current.father is not none
-
   <section class="nursery" aria-label="The next brood">
     <header>
       <h2>"Season {game.current.seasons.size + 1}"</h2>
       <p class="pair"><Parent sex={:female}/>" × "<Parent sex={:male}/></p>
     </header>
     <Water water={game.current.water}/>
-    <button class="primary" disabled={not @is_paired} on.click={game.breed()}>
+    <TwinChance/>
+    <button class="primary" disabled={game.pairing is none} on.click={game.breed()}>
       "Raise a brood"
     </button>
     <Warning missing={lacks(game.current)}/>
