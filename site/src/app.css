@@ -1,10 +1,20 @@
 main {
   display: grid;
-  grid-template-columns: minmax(0, 1fr) clamp(25rem, 32vw, 31rem);
-  gap: 1.25rem;
+  grid-template:
+    "table    pondside" auto
+    "forecast pondside" auto
+    "report   pondside" 1fr / minmax(0, 1fr) clamp(25rem, 32vw, 31rem);
+  column-gap: 1.25rem;
   align-items: start;
 }
-.study, .pondside { display: grid; grid-template-columns: minmax(0, 1fr); gap: 0.8rem; }
+main :global(.light-table) { grid-area: table; }
+main :global(.forecast) { grid-area: forecast; }
+main :global(.report) { grid-area: report; }
+.pondside { grid-area: pondside; display: grid; grid-template-columns: minmax(0, 1fr); gap: 0.8rem; }
+
+@media not (max-width: 58rem) {
+  main :global(.forecast), main :global(.report) { margin-top: 0.8rem; }
+}
 
 /* In one column, the light table stays in sight while the wings scroll under it. */
 @media (max-width: 58rem) {
@@ -16,10 +26,9 @@ main {
     max-width: 44rem;
     margin: 0 auto;
   }
-  .study { display: contents; }
-  .study :global(.report) { order: 1; }
-  .study :global(.report:has(.story)) { order: 0; }
+  main :global(.report) { order: 1; }
+  main :global(.report:has(.story)) { order: 0; }
 }
 @media (max-width: 58rem) and (min-height: 40rem) {
-  .study :global(.light-table) { position: sticky; top: 0; z-index: 2; }
+  main :global(.light-table) { position: sticky; top: 0; z-index: 2; }
 }

@@ -3,6 +3,7 @@ import widgets/toasts
 import widgets/tooltips
 import ./game
 import ./rules/pond
+import ./views/forecast { Forecast }
 import ./views/light_table { LightTable }
 import ./views/masthead { Masthead }
 import ./views/nursery { Nursery }
@@ -20,8 +21,10 @@ view Page() {
   <div class="room dark">
     <Masthead/>
     <main>
-      <div class="study"><LightTable/><Report/></div>
+      <LightTable/>
+      <Report/>
       <div class="pondside"><Trays/><Nursery/></div>
+      <Forecast/>
     </main>
     if game.celebrated is some(one) { <Revival one={one}/> }
     <dialog.ConfirmDialog/>

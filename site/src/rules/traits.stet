@@ -44,7 +44,8 @@ pub fn Origin.strength(self, of: Trait) -> Int {
   @youth.strength(gene, @genome.level(gene))
 }
 
-// How strongly a gene shows in this water. A step of food is worth half a step of the gene for cells.
+// How strongly a gene shows in this water. A step of food is worth half a step of the gene for
+// cells.
 pub fn Youth.strength(self, gene: Gene, level: Level) -> Int {
   if gene == :cells { 2 * level + @food } else { level }
 }

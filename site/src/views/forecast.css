@@ -5,3 +5,57 @@ small { color: #a9c2bd; font-size: 0.72rem; }
 .twin { display: grid; align-content: center; min-height: 1.9rem; line-height: 1.2; }
 .twin p { font-size: 0.82rem; }
 .twin b { color: var(--amber); }
+
+.opener[aria-expanded="true"] { box-shadow: inset 0 0 0 1px var(--amber); color: var(--amber); }
+
+.forecast {
+  container-type: inline-size;
+  padding: 0.4rem 0.7rem;
+  border: 1px solid #2b4c48;
+  border-radius: 12px;
+  outline: none;
+  background: #112224;
+}
+header { display: flex; flex-wrap: wrap; justify-content: space-between; align-items: baseline; }
+h2 { margin: 0; color: var(--paper); font-size: 1.1rem; }
+
+/* Each row is a grid, so that it can go on to a second line where there's less room. */
+.forecast :global(:is(table, thead, tbody)) { display: block; }
+.forecast :global(tr) {
+  display: grid;
+  grid-template-columns: 3.3rem repeat(2, minmax(0, 4.25rem)) repeat(3, minmax(2.55rem, 3.3rem));
+  align-items: center;
+  column-gap: 0.4rem;
+}
+.forecast :global(tbody tr) { min-height: 1.8rem; border-top: 1px solid #223a39; }
+.forecast :global(:is(th, td)) {
+  height: auto;
+  padding: 0;
+  border: 0;
+  overflow: visible;
+  background: none;
+  box-shadow: none;
+  font-size: 0.8rem;
+  line-height: 1.15;
+}
+.forecast :global(th) { padding-block: 0.15rem; font-size: 0.72rem; }
+.forecast :global(.beads) { display: block; }
+
+.tally { display: flex; align-items: center; gap: 1px; font-variant-numeric: tabular-nums; }
+.tally i { flex: 0 1 0.55rem; aspect-ratio: 1; background: currentColor; }
+.tally i:first-of-type { margin-inline-start: 0.2rem; }
+.tally-under, .tally-over { color: #b4c1c4; }
+.tally-under i { clip-path: polygon(0 10%, 100% 10%, 50% 100%); }
+.tally-over i { clip-path: polygon(0 90%, 100% 90%, 50% 0); }
+.tally-match { color: var(--close); font-weight: 700; }
+.tally-match i { border-radius: 50%; }
+.tally.nobody { color: #7d918f; font-weight: 400; }
+
+@media not (max-width: 58rem) {
+  .forecast:not(.open) { display: none; }
+}
+
+/* The nursery is just above, and has already asked for a missing parent. */
+@media (max-width: 58rem) {
+  .opener, .forecast:not(:has(header)) { display: none; }
+}

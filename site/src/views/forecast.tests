@@ -1,7 +1,9 @@
 import json
-import test_tabs { BrowserTab, css, open_blank_tab }
-import ../helpers { open_pond }
-import ../rules/forecast { Pairing, fern_and_rowan, fossils_own, nearly_the_fossils_own }
+import test_tabs { BrowserTab, css, in_row, open_blank_tab, open_tab }
+import ../helpers { open_first_release, open_pond }
+import ../rules/forecast {
+  Pairing, cress_and_moss, fern_and_rowan, fossils_own, nearly_the_fossils_own,
+}
 import ../rules/pond { Pond }
 import ../rules/save
 
@@ -60,4 +62,55 @@ test "a rare twin has a comma in its odds, and never 0.0%" {
   }
 
   expect twin(open_with_parents(pairing)) == "A twin: {one}. At least one in the brood: {brood}"
+}
+
+fn open_forecast(tab: BrowserTab) -> BrowserTab {
+  tab.click("Forecast")
+  tab
+}
+
+// Each trait's name, and then its under, match and over.
+fn odds(tab: BrowserTab) -> Text {
+  (traits, counts) = (tab.texts(css(".forecast .trait-name")), tab.texts(css(".tally")))
+  List.filled_by(traits.size, i => "{traits[i]} {counts[3 * i..3 * i + 3].join("")}").join(", ")
+}
+
+test "one click shows the odds for all nine traits, until a parent is missing" {
+  tab = open_pond(cress_and_moss())
+  expect odds(tab) == ""
+  tab.click("Forecast")
+  expect tab.texts(css(".forecast th"))[3..6] == ["Under", "Match", "Over"]
+  expect odds(tab)
+    == "length 400, breadth 112, heel 400, fork 112, reach 040, arch 004, cells 400, rim 400, grain 400"
+  expect ["under", "match", "over"].map(kind => tab.count(css(".tally-{kind} i"))) == [22, 6, 8]
+  tab.click("Moss as father")
+  expect odds(tab) == "" and tab.texts(css(".forecast")) == ["Choose a father to see the odds."]
+}
+
+// What each row of beads says, and where its band is.
+fn beads(tab: BrowserTab, selector: Str) -> Text {
+  "{tab.name_of(css(selector))} at {tab.attribute(css("{selector} rect"), "x") else ""}"
+}
+
+test "the forecast shows each parent's copies against the fossil's, as their own notes do" {
+  tab = open_forecast(open_pond(cress_and_moss()))
+  for (name, column) in [("Cress", 2), ("Moss", 3)] {
+    tab.click("Examine {name}")
+    for i in 0..8 {
+      noted = ".group:nth-child({i / 3 + 1}) .trait:nth-of-type({i % 3 + 1}) .beads"
+      shown = ".forecast tr:nth-child({i + 1}) td:nth-child({column}) .beads"
+      expect beads(tab, shown) == beads(tab, noted)
+    }
+  }
+}
+
+test "the odds follow the water and the parents, in every tab" {
+  (tab, other) = (open_first_release(), open_forecast(open_tab("/")))
+  expect odds(other)
+    == "length 013, breadth 400, heel 022, fork 310, reach 004, arch 121, cells 013, rim 220, grain 040"
+  tab.type("Food", "1")
+  tab.type("Warmth", "3")
+  expect odds(other).ends_with("cells 103, rim 220, grain 004")
+  tab.click("Bryony as mother")
+  expect odds(other) == odds(open_forecast(tab)) and odds(other).contains("breadth 310")
 }

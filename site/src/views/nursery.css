@@ -25,6 +25,9 @@ label b { color: var(--amber); }
 input { width: 100%; margin: 0; }
 small { display: flex; justify-content: space-between; color: #a9c2bd; font-size: 0.72rem; }
 
+.actions { display: flex; gap: 0.6rem; }
+.primary { flex: 1; }
+
 .lacks { color: #c5d6d2; font-size: 0.8rem; }
 .lacks ul { margin: 0; padding-inline-start: 1.1rem; }
 .lacks li { margin: 0; }

@@ -3,7 +3,7 @@ import ../game
 import ../rules/advice { Lack, lacks }
 import ../rules/dragonfly { Dragonfly, Sex }
 import ../rules/traits { Youth }
-import ./forecast { TwinChance }
+import ./forecast { ForecastButton, TwinChance }
 
 pub view Nursery() {
   <section class="nursery" aria-label="The next brood">
@@ -13,9 +13,12 @@ pub view Nursery() {
     </header>
     <Water water={game.current.water}/>
     <TwinChance/>
-    <button class="primary" disabled={game.pairing is none} on.click={game.breed()}>
-      "Raise a brood"
-    </button>
+    <div class="actions">
+      <button class="primary" disabled={game.pairing is none} on.click={game.breed()}>
+        "Raise a brood"
+      </button>
+      <ForecastButton/>
+    </div>
     <Warning missing={lacks(game.current)}/>
   </section>
 }

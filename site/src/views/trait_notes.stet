@@ -1,7 +1,7 @@
 // How each trait of a wing compares with the fossil's, at length and at a glance.
 import ../game
 import ../rules/advice { excess, remark }
-import ../rules/genes { Allele, Gene }
+import ../rules/genes { Allele, Gene, Genome }
 import ../rules/traits { Origin, Trait }
 
 const groups: List<Text> = ["Outline", "Main veins", "Mesh"]
@@ -17,9 +17,9 @@ pub view TraitNotes(origin: Origin) {
         <h3>{group}</h3>
         for of in Trait.all[3 * i..3 * i + 3] {
           <div class="trait">
-            <span class="trait-name" tabindex="0" data-tip={of.meaning}>{of.name}</span>
+            <TraitName of={of}/>
             if of.gene is some(gene) {
-              <Beads of={of} gene={gene} origin={origin}/>
+              <Beads of={of} gene={gene} genome={origin.genome}/>
             } else {
               <small>"by warmth"</small>
             }
@@ -37,10 +37,14 @@ pub view TraitNotes(origin: Origin) {
   </p>
 }
 
+pub view TraitName(of: Trait) {
+  <span class="trait-name" tabindex="0" data-tip={of.meaning}>{of.name}</span>
+}
+
 fn form_name(of: Trait, allele: Allele) -> Str { [of.less, "middling", of.more][allele] }
 
-view Beads(of: Trait, gene: Gene, origin: Origin) {
-  pair = origin.genome.pair(gene)
+pub view Beads(of: Trait, gene: Gene, genome: Genome) {
+  pair = genome.pair(gene)
 
   <svg
     class="beads"
