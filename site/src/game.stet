@@ -7,8 +7,8 @@ import ./rules/forecast { chosen_pairing }
 import ./rules/likeness { Verdict, judge }
 import ./rules/pond { Pond, closest, most_kept }
 import ./rules/save
-import ./rules/traits { Youth }
-import ./rules/trays { Tray }
+import ./rules/traits { Setting }
+import ./rules/trays { Tray, tray_with }
 import ./rules/wing { grow }
 
 const first_slate = 1
@@ -86,6 +86,13 @@ pub live tray = if @chosen_tray == :brood and @current.brood.is_empty() {
 
 pub fn open_tray(chosen: Tray) { @chosen_tray = chosen }
 
+// Examines a dragonfly, and brings its card into view.
+pub fn show_card(id: Int) {
+  open_tray(tray_with(@current, id, @tray) else return)
+  examine(id)
+  Window.scroll_into_view("card-{id}")
+}
+
 pub fn toggle_parent(id: Int) { change((edit it) => it.toggle_parent(id)) }
 
 pub fn toggle_kept(id: Int) {
@@ -94,7 +101,7 @@ pub fn toggle_kept(id: Int) {
   }
 }
 
-pub fn set_water(water: Youth) { change((edit it) => it.set_water(water)) }
+pub fn adjust_water(setting: Setting) { change((edit it) => it.set_water(it.water.adjusted(setting))) }
 
 // This is as long as a brood takes to fade in. A second press in that time would send it off
 // unseen.

@@ -1,7 +1,7 @@
-// What the keeper notices: how a wing differs from the fossil, and what a pair can never breed.
+// What the keeper notices: how a wing differs from the fossil, and what stands in a pair's way.
 import ./dragonfly { Dragonfly }
 import ./forecast { Pairing }
-import ./genes { Gene, Genome, Level, Pair }
+import ./genes { Gene }
 import ./pond { Pond }
 import ./traits { Origin, Setting, Step, Trait, Youth }
 
@@ -89,36 +89,4 @@ pub fn traits_in_reach(pond: Pond, one: Dragonfly) -> Int? {
   }
 
   Trait.all.count(of => is_in_reach(of, pairing))
-}
-
-// A gene that a pair lacks, and those in the starting pond who could bring it back.
-pub data Lack { key gene: Gene, carriers: List<Dragonfly> }
-
-pub fn lacks(pond: Pond) -> List<Lack> {
-  // A warning always names someone to turn to.
-  claim every lack in result { not lack.carriers.is_empty() }
-
-  mother = pond.mother else return []
-  father = pond.father else return []
-  Gene.all.filter_map(gene => {
-    wanted = pond.fossil.genome.pair(gene)
-    if can_breed(
-      mother.origin.genome.pair(gene),
-      father.origin.genome.pair(gene),
-      pond.fossil.genome.level(gene),
-    ) {
-      return none
-    }
-
-    Lack {
-      gene,
-      carriers: pond.founders.filter(one => one.origin.genome.pair(gene).has(wanted.from_mother)),
-    }
-  })
-}
-
-// Whether any descendant of just these two could show a trait at this level.
-fn can_breed(hers: Pair, his: Pair, level: Level) -> Bool {
-  alleles = [hers.from_mother, hers.from_father, his.from_mother, his.from_father]
-  alleles.any(one => alleles.any(other => one + other == level))
 }

@@ -1,12 +1,9 @@
 import json
 import ./forecast { cress_and_moss, fern_and_rowan, four_young, pairing_of }
+import ./genes { Genome, Pair }
 import ./samples { middling, middling_but, origin_of }
 
 fn pair(from_mother: Int, from_father: Int) -> Pair { Pair { from_mother, from_father } }
-
-expect can_breed(pair(0, 0), pair(2, 2), 2)
-expect can_breed(pair(0, 2), pair(1, 1), 4)
-expect not can_breed(pair(0, 1), pair(1, 1), 4)
 
 test "a remark says which way a trait is off, and by how much" {
   remarks = List.filled_by(
@@ -32,48 +29,11 @@ test "food can make up for the gene for cell size" {
   expect remarks == ["too coarse", "too coarse", "a little coarse", "a little coarse", "matches"]
 }
 
-// Every level that a line from these two can show, found by breeding it for two generations.
-fn levels_bred(hers: Pair, his: Pair) -> List<Int> {
-  young = offspring(hers, his)
-  line = young + young.flat_map(one => young.flat_map(other => offspring(one, other)))
-  line.map(one => one.from_mother + one.from_father)
-}
-
-fn offspring(hers: Pair, his: Pair) -> List<Pair> {
-  [hers.from_mother, hers.from_father].flat_map(egg => {
-    [his.from_mother, his.from_father].map(sperm => pair(egg, sperm))
-  })
-}
-
-test "a pair is warned of just the genes that its descendants could never get right" {
-  var pond = Pond(each(1..=4))
-  pond.toggle_parent(2 * each(0..4))
-  pond.toggle_parent(2 * each(0..4) + 1)
-  (some(mother), some(father)) = (pond.mother, pond.father) else panic("there's no pair")
-  hopeless = Gene.all.filter(gene => {
-    levels = levels_bred(mother.origin.genome.pair(gene), father.origin.genome.pair(gene))
-    not levels.has(pond.fossil.genome.level(gene))
-  })
-
-  expect lacks(pond).map(lack => lack.gene) == hopeless
-}
-
-// A keeper who never bred from Iris was stuck at 80% on this slate for fifty seasons.
-test "a pair that lacks a gene is sent to those who carry it" {
-  var pond = Pond(4)
-  expect lacks(pond).is_empty()
-  pond.toggle_parent(4)
-  pond.toggle_parent(7)
-  expect lacks(pond).map(lack => (lack.gene, lack.carriers.map(one => one.name()).join(" ")))
-    == [(:length, "Iris"), (:cells, "Willow Alder Tansy")]
-  pond.toggle_parent(0)
-  expect lacks(pond).all(lack => lack.gene != :length)
-}
-
 fn obstacles(pond: Pond, water: Youth = Youth {}) -> List<(Trait, Obstacle)> {
   Trait.all.filter_map(of => (of, try obstacle(of, pairing_of(pond), water)))
 }
 
+// A keeper who never bred from Iris was stuck at 80% on this slate for fifty seasons.
 test "a trait that no young could match gets the first reason that's true" {
   var pond = cress_and_moss()
   expect obstacles(pond) == [
@@ -140,11 +100,22 @@ fn obstacle_by_breeding(of: Trait, pairing: Pairing, water: Youth) -> Obstacle? 
   }
 }
 
-test "each reason agrees with breeding the pair" (pairing: Pairing, water: Youth) {
-  set_time_limit(120s)
+fn expect_reasons_as_bred(pairing: Pairing, water: Youth) {
   for of in Trait.all {
     expect obstacle(of, pairing, water) == obstacle_by_breeding(of, pairing, water)
   }
+}
+
+test "each reason agrees with breeding the pair" (pairing: Pairing, water: Youth) {
+  set_time_limit(120s)
+  expect_reasons_as_bred(pairing, water)
+}
+
+test "each reason agrees with breeding, for every pair in the first four starting ponds" {
+  var pond = Pond(each(1..=4))
+  pond.toggle_parent(2 * each(0..4))
+  pond.toggle_parent(2 * each(0..4) + 1)
+  expect_reasons_as_bred(pairing_of(pond), pond.water)
 }
 
 fn carriers(pond: Pond, gene: Gene) -> Text {

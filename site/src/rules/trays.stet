@@ -27,6 +27,11 @@ pub fn cards(pond: Pond, tray: Tray) -> List<Dragonfly> {
   }
 }
 
+// Where to look for someone's card. The open tray stays open if it has one.
+pub fn tray_with(pond: Pond, id: Int, open: Tray) -> Tray? {
+  try [open, :pond, :brood, :drawer].first_where(tray => cards(pond, tray).any(one => one.id == id))
+}
+
 pub proof fn everyone_has_a_card(pond: Pond) {
   claim if every tray: Tray { cards(pond, tray) returns _ } {
     every one in pond.alive() {

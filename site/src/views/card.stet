@@ -16,7 +16,7 @@ pub view Card(one: Dragonfly) {
   live shed = grow(@origin)
   live is_on_table = game.specimen?.id == one.id
 
-  <li class="slide" class.on-table={@is_on_table}>
+  <li id="card-{one.id}" class="slide" class.on-table={@is_on_table}>
     <button
       class="plain mount"
       aria-label="Examine {one.name()}"

@@ -23,9 +23,9 @@ h2 { margin: 0; color: var(--paper); font-size: 1.1rem; }
 .forecast :global(:is(table, thead, tbody)) { display: block; }
 .forecast :global(tr) {
   display: grid;
-  grid-template-columns: 3.3rem repeat(2, minmax(0, 4.25rem)) repeat(3, minmax(2.55rem, 3.3rem));
+  grid-template-columns: 3rem repeat(2, 4.25rem) repeat(3, 3.1rem) minmax(0, 1fr);
   align-items: center;
-  column-gap: 0.4rem;
+  column-gap: 0.5rem;
 }
 .forecast :global(tbody tr) { min-height: 1.8rem; border-top: 1px solid #223a39; }
 .forecast :global(:is(th, td)) {
@@ -36,7 +36,8 @@ h2 { margin: 0; color: var(--paper); font-size: 1.1rem; }
   background: none;
   box-shadow: none;
   font-size: 0.8rem;
-  line-height: 1.15;
+  line-height: 1.1;
+  white-space: normal;
 }
 .forecast :global(th) { padding-block: 0.15rem; font-size: 0.72rem; }
 .forecast :global(.beads) { display: block; }
@@ -50,6 +51,23 @@ h2 { margin: 0; color: var(--paper); font-size: 1.1rem; }
 .tally-match { color: var(--close); font-weight: 700; }
 .tally-match i { border-radius: 50%; }
 .tally.nobody { color: #7d918f; font-weight: 400; }
+
+.reason { color: #c5d6d2; }
+.reason b { color: var(--far); }
+.link { min-height: 0; font: inherit; }
+.carrier { white-space: nowrap; }
+.carrier em { padding: 0 0.25rem; border-radius: 3px; background: #a82c14; color: var(--paper); font-style: normal; }
+
+@container (max-width: 46rem) {
+  .forecast :global(tr) {
+    grid-template-columns: 3rem repeat(2, minmax(0, 4.25rem)) repeat(3, minmax(2.2rem, 1fr));
+    column-gap: 0.35rem;
+  }
+  .forecast :global(tbody tr) { padding-block: 0.2rem; }
+  .forecast :global(th:last-child) { position: absolute; clip-path: inset(50%); }
+  .forecast :global(td:last-child) { grid-column: 1 / -1; }
+  .reason { line-height: 1.5rem; }
+}
 
 @media not (max-width: 58rem) {
   .forecast:not(.open) { display: none; }

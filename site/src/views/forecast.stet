@@ -2,11 +2,12 @@
 import fields
 import extra/data_table
 import ../game
+import ../rules/advice { best_carriers, is_in_reach, obstacle }
 import ../rules/dragonfly { Sex }
 import ../rules/forecast { Pairing, chance_in_brood }
-import ../rules/genes { Genome }
+import ../rules/genes { Gene, Genome }
 import ../rules/likeness { percent }
-import ../rules/traits { Trait }
+import ../rules/traits { Setting, Trait }
 import ./trait_notes { Beads, TraitName }
 
 pub view TwinChance() {
@@ -18,7 +19,11 @@ pub view TwinChance() {
           "At least one in the brood: " <b>{brood_chance(rarity)}</b>
         </p>
       } else {
-        <p><b>"No twin from this brood"</b></p>
+        lost = Trait.all.count(of => not is_in_reach(of, pairing))
+        <p>
+          <b>"No twin from this brood"</b>
+          if lost > 0 { ", with {lost.with_noun("trait", "traits")} out of reach" }
+        </p>
       }
       <small>"A twin matches in all nine. A wing can win without being a twin."</small>
     } else {
@@ -88,6 +93,7 @@ view OddsTable(pairing: Pairing) {
     column("under", "Under"),
     column("match", "Match"),
     column("over", "Over"),
+    column("reason", "Why none would match"),
   ]
   live table = data_table.table(Trait.all.map(of => Line { of }), line => line.of.name, @columns)
 
@@ -100,7 +106,8 @@ view OddsTable(pairing: Pairing) {
         "father" => <Copies of={line.of} genome={pairing.father}/>
         "under" => <Tally count={odds.under} shape="under"/>
         "match" => <Tally count={odds.matching} shape="match"/>
-        else => <Tally count={odds.over} shape="over"/>
+        "over" => <Tally count={odds.over} shape="over"/>
+        else => <Reason of={line.of} pairing={pairing}/>
       }
     }
   </data_table.Table>
@@ -120,4 +127,41 @@ view Tally(count: Int, shape: Literal) {
     "{count}"
     for i in 0..count { <i></i> }
   </span>
+}
+
+view Reason(of: Trait, pairing: Pairing) {
+  why = obstacle(of, pairing, game.current.water) else return
+
+  <p class="reason">
+    match why {
+      :water(setting) => {
+        "Change the water: "
+        <button class="link" on.click={game.adjust_water(setting)}>{setting_name(setting)}</button>
+      }
+      :later_brood => "In a later brood"
+      :out_of_reach => {
+        <b>"Out of reach."</b>
+        if of.gene is some(gene) { <Carriers gene={gene}/> }
+      }
+    }
+  </p>
+}
+
+fn setting_name(setting: Setting) -> Text {
+  water = game.current.water.adjusted(setting)
+  match setting {
+    :food(_) => "{water.food_name()} food"
+    :warmth(_) => "{water.celsius()} °C"
+  }
+}
+
+view Carriers(gene: Gene) {
+  for i, one in best_carriers(game.current, gene) {
+    if i == 0 { " Try " } else { ", " }
+    <span class="carrier">
+      <button class="link" on.click={game.show_card(one.id)}>{one.name()}</button>
+      " ({percent(one.likeness)})"
+      if game.current.is_leaving(one) { " " <em>"leaving"</em> }
+    </span>
+  }
 }

@@ -1,6 +1,6 @@
 import json
-import test_tabs { BrowserTab, css, in_row, open_blank_tab, open_tab }
-import ../helpers { open_first_release, open_pond }
+import test_tabs { BrowserTab, css, in_row, open_blank_tab, open_tab, wait }
+import ../helpers { open_first_release, open_pond, raise }
 import ../rules/forecast {
   Pairing, cress_and_moss, fern_and_rowan, fossils_own, nearly_the_fossils_own,
 }
@@ -17,7 +17,7 @@ test "with a parent missing, the forecast asks for one" {
   tab.click("Cress as mother")
   expect twin(tab) == "Choose a father to see the odds."
   tab.click("Moss as father")
-  expect twin(tab) == "No twin from this brood"
+  expect twin(tab) == "No twin from this brood, with 2 traits out of reach"
   expect tab.has_text(css(".twin"), "A wing can win without being a twin.")
   tab.click("Cress as mother")
   expect twin(tab) == "Choose a mother to see the odds."
@@ -113,4 +113,102 @@ test "the odds follow the water and the parents, in every tab" {
   expect odds(other).ends_with("cells 103, rim 220, grain 004")
   tab.click("Bryony as mother")
   expect odds(other) == odds(open_forecast(tab)) and odds(other).contains("breadth 310")
+}
+
+// Each trait that has a reason, followed by that reason.
+fn reasons(tab: BrowserTab) -> List<Text> {
+  (traits, why) = (tab.texts(css("tr:has(.reason) .trait-name")), tab.texts(css(".reason")))
+  List.filled_by(why.size, i => "{traits[i]}: {why[i]}")
+}
+
+test "each trait that no young could match has a reason, and one click changes the water" {
+  tab = open_forecast(open_pond(cress_and_moss()))
+  lasting: List<Text> = [
+    "length: Out of reach. Try Iris (44.5%)",
+    "heel: In a later brood",
+    "arch: In a later brood",
+    "cells: Out of reach. Try Willow (35.9%), Alder (26.7%), Tansy (25.7%)",
+    "rim: In a later brood",
+  ]
+
+  expect reasons(tab) == lasting + ["grain: Change the water: 26 °C"]
+  tab.click("26 °C")
+  expect tab.texts(css(".water b")) == ["fair", "26 °C"] and tab.value("Warmth") == "4"
+  expect odds(tab).ends_with("grain 040") and reasons(tab) == lasting
+  tab.click("Iris as mother")
+  expect odds(tab).starts_with("length 400") and reasons(tab)[0] == "length: In a later brood"
+  expect reasons(tab).filter(why => why.contains("Out of reach")) == [lasting[3]]
+}
+
+test "the food that's offered leaves the warmth alone" {
+  (food, cells) = each(("1", "cells 103"), ("3", "cells 004"))
+  tab = open_forecast(open_first_release())
+  expect reasons(tab) == ["breadth: In a later brood", "reach: In a later brood"]
+  tab.type("Food", food)
+  tab.type("Warmth", "0")
+  expect odds(tab).contains(cells) and reasons(tab)[2] == "cells: Change the water: scarce food"
+  tab.click("scarce food")
+  expect tab.texts(css(".water b")) == ["scarce", "14 °C"] and odds(tab).contains("cells 121")
+}
+
+test "two tabs that each take an offer at once get both" {
+  (one, other) = (open_forecast(open_first_release()), open_forecast(open_tab("/")))
+  one.type("Food", "3")
+  one.type("Warmth", "0")
+  one.click("scarce food")
+  other.click("20 °C")
+  wait(1s)
+  for tab in [one, other] { expect tab.texts(css(".water b")) == ["scarce", "20 °C"] }
+}
+
+fn open_tray(tab: BrowserTab) -> Text { tab.texts(css(`[role="tab"][aria-selected="true"]`))[0] }
+
+test "a carrier's name examines it and opens its tray, and the parents stay" {
+  tab = open_forecast(open_first_release())
+  tab.click("Pond")
+  tab.click("Violet as mother")
+  expect reasons(tab).has("reach: Out of reach. Try Bryony (63.8%), Pike (60.4%), Beck (59.9%)")
+  tab.click(in_row("reach", "Bryony"))
+  expect open_tray(tab) == "Brood" and tab.has_text(css(".living-key"), "Bryony")
+  expect tab.texts(css(".on-table .in-reach")) == ["9 of 9 in reach"]
+  expect tab.texts(css(".pair")) == ["Violet × Rowan"]
+}
+
+test "a carrier may be in the drawer, and one who's leaving still has a figure" {
+  tab = open_forecast(open_first_release())
+  tab.click("Pond")
+  tab.click("Reed as father")
+  expect reasons(tab)
+    .has("breadth: Out of reach. Try Clover (66.6%), Bryony (63.8%), Pearl (62.1%)")
+  expect tab.texts(css(".slide:has(.leaving) :is(.name, .in-reach)"))
+    == ["Rowan ♂", "9 of 9 in reach"]
+  tab.click(in_row("breadth", "Clover"))
+  expect open_tray(tab) == "Drawer" and tab.texts(css(".on-table .name")) == ["Clover ♀"]
+}
+
+test "a carrier from the starting pond is found in the Pond tray" {
+  tab = open_forecast(open_pond(cress_and_moss()))
+  raise(tab)
+  tab.click("Willow")
+  expect open_tray(tab) == "Pond" and tab.texts(css(".report h2")) == ["Willow ♀"]
+}
+
+test "the open tray stays open if it has the carrier's card" {
+  tab = open_forecast(open_first_release())
+  for click in ["Keep Bryony", "Pond", "Reed as father", "Brood"] { tab.click(click) }
+  tab.click(in_row("breadth", "Bryony"))
+  expect open_tray(tab) == "Brood" and tab.texts(css(".on-table .name")) == ["Bryony ♀"]
+}
+
+test "a carrier who's leaving is marked, and is no longer named once it has gone" {
+  tab = open_forecast(open_first_release())
+  for click in ["Keep Bryony", "Pond", "Willow as mother", "Reed as father"] { tab.click(click) }
+  raise(tab)
+  for click in ["Pond", "Keep Bryony", "Brood"] { tab.click(click) }
+  breadth = "breadth: Out of reach. Try Clover (66.6%), "
+  expect reasons(tab).has(breadth + "Bryony (63.8%) leaving, Violet (53.1%)")
+  tab.click(in_row("breadth", "Bryony"))
+  expect tab.texts(css(".on-table :is(.leaving, .name)")) == ["leaving", "Bryony ♀"]
+  raise(tab)
+  expect reasons(tab).has(breadth + "Violet (53.1%), Flint (52.8%)")
 }

@@ -27,7 +27,3 @@ small { display: flex; justify-content: space-between; color: #a9c2bd; font-size
 
 .actions { display: flex; gap: 0.6rem; }
 .primary { flex: 1; }
-
-.lacks { color: #c5d6d2; font-size: 0.8rem; }
-.lacks ul { margin: 0; padding-inline-start: 1.1rem; }
-.lacks li { margin: 0; }

@@ -1,6 +1,5 @@
 // Where the next brood is planned: its parents, and the water that it will grow up in.
 import ../game
-import ../rules/advice { Lack, lacks }
 import ../rules/dragonfly { Dragonfly, Sex }
 import ../rules/traits { Youth }
 import ./forecast { ForecastButton, TwinChance }
@@ -19,7 +18,6 @@ pub view Nursery() {
       </button>
       <ForecastButton/>
     </div>
-    <Warning missing={lacks(game.current)}/>
   </section>
 }
 
@@ -52,7 +50,7 @@ view Water(water: Youth) {
         aria-label="Food"
         aria-valuetext={water.food_name()}
         value={water.food}
-        on.input={game.set_water(Youth { ..water, food: value })}
+        on.input={game.adjust_water(:food(value))}
       />
       <small><span>"coarse cells"</span><span>"fine"</span></small>
     </label>
@@ -65,28 +63,9 @@ view Water(water: Youth) {
         aria-label="Warmth"
         aria-valuetext="{water.celsius()} °C"
         value={water.warmth}
-        on.input={game.set_water(Youth { ..water, warmth: value })}
+        on.input={game.adjust_water(:warmth(value))}
       />
       <small><span>"upright grain"</span><span>"drawn out"</span></small>
     </label>
-  </div>
-}
-
-view Warning(missing: List<Lack>) {
-  if missing.is_empty() { return }
-  <div class="lacks">
-    "Neither parent has the fossil's gene for:"
-    <ul>
-      for lack in missing {
-        <li>
-          <b>{lack.gene.name}</b>
-          ", carried by "
-          for i, carrier in lack.carriers {
-            if i > 0 { ", " }
-            <Name one={carrier}/>
-          }
-        </li>
-      }
-    </ul>
   </div>
 }

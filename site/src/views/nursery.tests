@@ -1,6 +1,5 @@
 import test_tabs { BrowserTab, css, open_tab, wait }
 import ../helpers { open_paired, open_pond, raise, saved_pond }
-import ../rules/pond { Pond }
 
 with test_tabs
 
@@ -57,16 +56,12 @@ test "a double click raises just one brood" {
   expect tab.texts(css(".nursery h2")) == ["Season 2"]
 }
 
-test "a pair that lacks a gene is told who carries it" {
-  tab = open_pond(Pond(4))
-  tab.click("Cress as mother")
-  tab.click("Moss as father")
-  expect tab.texts(css(".lacks li"))
-    == ["length, carried by Iris", "cells, carried by Willow, Alder, Tansy"]
+test "a parent's name examines it, and opens the Pond tray if it's from the starting pond" {
+  tab = open_paired()
   raise(tab)
-  tab.click("Willow")
-  expect tab.is_visible("Willow as mother")
-  expect tab.texts(css(".report h2")) == ["Willow ♀"]
+  tab.click("Iris")
+  expect tab.is_visible("Iris as mother")
+  expect tab.texts(css(".report h2")) == ["Iris ♀"]
 }
 
 test "two tabs breed in one pond, which outlasts a reload" {
