@@ -18,7 +18,7 @@
 
 body { background: var(--night); }
 
-.room { max-width: 104rem; margin: 0 auto; padding: 0.75rem 1.25rem 1.25rem; }
+.room { max-width: 104rem; margin: 0 auto; padding: 0.75rem 1.25rem 0.5rem; }
 
 h1, h2, h3 { font-family: var(--font-heading); font-weight: 400; letter-spacing: 0; }
 

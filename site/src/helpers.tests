@@ -1,5 +1,5 @@
 import json
-import test_tabs { BrowserTab, css, open_blank_tab, open_tab, wait }
+import test_tabs { BoundingBox, BrowserTab, css, open_blank_tab, open_tab, wait }
 import ./rules/geometry { Point }
 import ./rules/pond { Pond }
 
@@ -50,4 +50,24 @@ pub fn open_paired() -> BrowserTab {
 pub fn raise(tab: BrowserTab) {
   tab.click("Raise a brood")
   wait(1s)
+}
+
+pub fn is_within(inner: BoundingBox, outer: BoundingBox) -> Bool {
+  outer.x <= inner.x
+    and inner.x + inner.width <= outer.x + outer.width
+    and outer.y <= inner.y
+    and inner.y + inner.height <= outer.y + outer.height
+}
+
+pub fn window(width: Int, height: Int) -> BoundingBox {
+  BoundingBox { x: 0.0, y: 0.0, width: F64(width), height: F64(height) }
+}
+
+// How many of these cards are whole on the screen, with neither the tray's edge nor the light table
+// over them.
+pub fn whole_cards(tab: BrowserTab, selector: Str, screen: BoundingBox) -> Int {
+  (tray, table) = (tab.bounding_box(css(".tray")), tab.bounding_box(css(".light-table")))
+  tab.bounding_boxes(css(selector)).count(card => {
+    is_within(card, screen) and is_within(card, tray) and not card.overlaps(table)
+  })
 }

@@ -1,9 +1,9 @@
 .slide {
-  --button-height: 1.5rem;
   position: relative;
   border: 1px solid var(--seam);
   border-radius: 8px;
   background: var(--bench);
+  scroll-margin: 3px;
 }
 .slide.on-table {
   border-color: var(--amber);
@@ -87,10 +87,6 @@ svg {
   :global(.tray-brood) svg { animation: unfurl 900ms ease-out backwards; transform-origin: 3% 20%; }
 }
 @keyframes unfurl { from { opacity: 0; transform: scale(0.35, 0.1) rotate(18deg); } }
-
-@media (pointer: coarse) {
-  .slide { --button-height: 2.25rem; }
-}
 
 @media (max-width: 34rem) {
   .label :global(.dots) { grid-row: 1; }

@@ -40,7 +40,7 @@ h2 { margin: 0; color: var(--paper); font-size: 1.1rem; }
   white-space: normal;
 }
 .forecast :global(th) { padding-block: 0.15rem; font-size: 0.72rem; }
-.forecast :global(.beads) { display: block; }
+.forecast :global(.beads) { display: block; border-radius: 4px; background: #0005; }
 
 .tally { display: flex; align-items: center; gap: 1px; font-variant-numeric: tabular-nums; }
 .tally i { flex: 0 1 0.55rem; aspect-ratio: 1; background: currentColor; }
@@ -69,7 +69,7 @@ h2 { margin: 0; color: var(--paper); font-size: 1.1rem; }
   .reason { line-height: 1.5rem; }
 }
 
-@media not (max-width: 58rem) {
+@media (width > 58rem) {
   .forecast:not(.open) { display: none; }
 }
 

@@ -66,10 +66,8 @@ pub view Forecast() {
   >
     if game.pairing is some(pairing) {
       <header>
-        <h2>"Of every four young"</h2>
-        <small>
-          "The beads are a parent's two copies of a gene, and the band is the fossil's."
-        </small>
+        <h2>"Forecast, out of four young"</h2>
+        <small>"The beads are a parent's two copies. The band is the fossil's."</small>
       </header>
       <OddsTable pairing={pairing}/>
     } else {
@@ -93,7 +91,7 @@ view OddsTable(pairing: Pairing) {
     column("under", "Under"),
     column("match", "Match"),
     column("over", "Over"),
-    column("reason", "Why none would match"),
+    column("reason", "If none would match"),
   ]
   live table = data_table.table(Trait.all.map(of => Line { of }), line => line.of.name, @columns)
 

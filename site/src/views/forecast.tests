@@ -1,6 +1,6 @@
 import json
-import test_tabs { BrowserTab, css, in_row, open_blank_tab, open_tab, wait }
-import ../helpers { open_first_release, open_pond, raise }
+import test_tabs { BoundingBox, BrowserTab, css, in_row, open_blank_tab, open_tab, wait }
+import ../helpers { is_within, open_first_release, open_pond, raise, whole_cards, window }
 import ../rules/forecast {
   Pairing, cress_and_moss, fern_and_rowan, fossils_own, nearly_the_fossils_own,
 }
@@ -211,4 +211,67 @@ test "a carrier who's leaving is marked, and is no longer named once it has gone
   expect tab.texts(css(".on-table :is(.leaving, .name)")) == ["leaving", "Bryony ♀"]
   raise(tab)
   expect reasons(tab).has(breadth + "Violet (53.1%), Flint (52.8%)")
+}
+
+fn are_in_view(tab: BrowserTab, selector: Str, screen: BoundingBox) -> Bool {
+  tab.bounding_boxes(css(selector)).all(box => is_within(box, screen))
+}
+
+const controls = ".water, .twin, .actions button"
+
+test "on a laptop, the water, the twin's chance and the button are in view however it's scrolled" {
+  set_time_limit(120s)
+  (width, height) = each((1280, 800), (1366, 650))
+  tab = open_first_release()
+  tab.resize(width, height)
+  for click in [
+    "Pond", "Drawer", "Examine Clover", "Forecast", "Brood", "Ivy as mother", "Ivy as mother",
+  ] {
+    tab.click(click)
+    for distance in [2000.0, -2000.0] {
+      tab.scroll_by(css(".nursery h2"), 0.0, distance)
+      expect are_in_view(tab, controls, window(width, height))
+    }
+  }
+}
+
+test "on a laptop, one click shows the whole forecast with the controls and four cards" {
+  set_time_limit(120s)
+  (width, height) = each((1280, 800), (1366, 650))
+  (tab, screen) = (open_pond(cress_and_moss()), window(width, height))
+  tab.resize(width, height)
+  tab.click("Examine Iris")
+  tab.scroll_by(css(".nursery h2"), 0.0, 2000.0)
+  tab.click("Forecast")
+  expect tab.count(css(".forecast .trait-name")) == 9 and tab.count(css(".carrier")) == 4
+  expect are_in_view(tab, ".light-table, .forecast, .forecast td, .carrier, {controls}", screen)
+  expect whole_cards(tab, ".slide", screen) >= if height == 800 { 8 } else { 4 }
+}
+
+test "a carrier's card is brought into view, from wherever its name is" {
+  set_time_limit(120s)
+  (width, height) = each((1366, 650), (390, 800))
+  tab = open_forecast(open_first_release())
+  tab.resize(width, height)
+  for click in ["Pond", "Violet as mother"] { tab.click(click) }
+  for name in ["Pike", "Beck", "Bryony"] {
+    tab.click(in_row("reach", name))
+    expect tab.has_text(css(".on-table"), name)
+    expect whole_cards(tab, ".on-table", window(width, height)) == 1
+  }
+}
+
+test "on a phone, the forecast follows the water, and nothing in it is small or spills out" {
+  tab = open_pond(cress_and_moss())
+  tab.resize(each(320, 390), 800)
+  (nursery, forecast) = (tab.bounding_box(css(".nursery")), tab.bounding_box(css(".forecast")))
+  expect 0.0 < forecast.y - (nursery.y + nursery.height) < 20.0
+  expect tab.count(css(".tally")) == 27 and tab.count(css(".reason")) == 6
+  expect not tab.overflows_horizontally(css("html, .twin, .forecast, .forecast :is(div, td)"))
+
+  // A line of 11-pixel type is over 12 pixels high.
+  lines = tab.bounding_boxes(
+    css(":is(.twin, .forecast) :is(small, b, .trait-name, .tally, .carrier), .in-reach")
+  )
+  expect lines.all(line => line.height >= 12.0)
 }

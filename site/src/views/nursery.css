@@ -1,7 +1,8 @@
 .nursery {
   display: grid;
-  gap: 0.6rem;
-  padding: 0.7rem 0.9rem 0.85rem;
+  gap: 0.45rem;
+  padding: 0.5rem 0.9rem 0.65rem;
+  line-height: 1.2;
   border: 1px solid #2b4c48;
   border-radius: 12px;
   background:
@@ -20,7 +21,7 @@ h2 { margin: 0; color: var(--paper); font-size: 1.25rem; }
 .link { font: inherit; }
 
 .water { display: grid; grid-template-columns: 1fr 1fr; gap: 1.4rem; }
-label { gap: 0.1rem; margin: 0; }
+label { gap: 0; margin: 0; }
 label b { color: var(--amber); }
 input { width: 100%; margin: 0; }
 small { display: flex; justify-content: space-between; color: #a9c2bd; font-size: 0.72rem; }
