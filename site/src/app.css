@@ -41,7 +41,8 @@ main :global(.report) { grid-area: report; }
     max-width: 44rem;
     margin: 0 auto;
   }
-  main :global(.report) { order: 1; }
+  /* The report drops below the cards when the story goes, and the page mustn't scroll after it. */
+  main :global(.report) { order: 1; overflow-anchor: none; }
   main :global(.report:has(.story)) { order: 0; }
 }
 @media (max-width: 58rem) and (min-height: 40rem) {

@@ -16,12 +16,19 @@ pub view Card(one: Dragonfly) {
   live shed = grow(@origin)
   live is_on_table = game.specimen?.id == one.id
 
+  // On a phone, the first wing on the table takes away the story above the cards. Not every browser
+  // keeps its place when that happens.
+  fn examine() {
+    if game.specimen is none { Window.scroll_into_view("card-{one.id}") }
+    game.examine(one.id)
+  }
+
   <li id="card-{one.id}" class="slide" class.on-table={@is_on_table}>
     <button
       class="plain mount"
       aria-label="Examine {one.name()}"
       aria-pressed={@is_on_table}
-      on.click={game.examine(one.id)}
+      on.click={examine()}
     >
       <svg viewBox="-1500 -1000 55000 18500" aria-hidden="true">
         <path class="outline" d={@fossil_outline}/>

@@ -1,5 +1,5 @@
 import test_tabs { BrowserTab, css, open_tab, wait }
-import ../helpers { open_first_release, open_paired, open_pond, raise }
+import ../helpers { open_first_release, open_paired, open_pond, raise, whole_cards, window }
 import ../rules/dragonfly { name_of }
 import ../rules/keeper { plan_season }
 import ../rules/likeness { percent }
@@ -231,4 +231,19 @@ test "the figures are in every tray, and no card moves when they appear" {
     scores = tab.bounding_boxes(css(".score"))
     for i, figure in tab.bounding_boxes(css(".in-reach")) { expect not figure.overlaps(scores[i]) }
   }
+}
+
+test "on a phone, a card stays in view when its wing is the first to be tapped" {
+  set_time_limit(120s)
+  tab = open_pond(Pond(4))
+  tab.resize(390, 800)
+
+  // Her card starts at the foot of the screen, with the story above it, or else higher up.
+  card = css("#card-4")
+  foot = tab.bounding_box(card).y + tab.bounding_box(card).height - 795.0
+  tab.scroll_by(css(".light-table .rail"), 0.0, foot + each(0.0, 120.0, 400.0))
+  expect whole_cards(tab, "#card-4", window(390, 800)) == 1
+  tab.tap("Examine Cress")
+  wait(1s)
+  expect whole_cards(tab, "#card-4.on-table", window(390, 800)) == 1
 }
