@@ -44,7 +44,9 @@ pub view Story() {
       <li>
         <h3>"Pair"</h3>
         "Choose a mother and a father. Each has two copies of every gene and "
-        "passes on one, so look for a pair that mend each other's faults."
+        "passes on one, so look for a pair that mend each other's faults. "
+        "The forecast gives their young's odds for each trait, and says what would help "
+        "where there's no chance. A trait is in reach if their descendants could match it."
       </li>
       <li>
         <h3>"Rear"</h3>
