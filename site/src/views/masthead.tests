@@ -30,7 +30,7 @@ test "the rules can be read again in the middle of a game" {
   tab.click("Examine Iris")
   tab.click("How to play")
   expect tab.texts(css("dialog h3")) == ["Compare", "Pair", "Rear"]
-  expect tab.has_text(css("dialog"), "The forecast gives their young's odds for each trait")
+  expect tab.has_text(css("dialog"), "The forecast gives a pair's odds for each trait")
   tab.press("escape")
   expect tab.count(role(:dialog)) == 0
 }

@@ -26,6 +26,7 @@ li {
 }
 h3 { margin: 0 0 0.2rem; color: var(--amber); font-size: 1.2rem; }
 h3::before { content: counter(step) ". "; }
+.tip { margin-top: 0.9rem; color: var(--muted-foreground); }
 
 @media (max-width: 74rem) {
   header { flex-wrap: wrap; }

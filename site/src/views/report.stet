@@ -44,9 +44,7 @@ pub view Story() {
       <li>
         <h3>"Pair"</h3>
         "Choose a mother and a father. Each has two copies of every gene and "
-        "passes on one, so look for a pair that mend each other's faults. "
-        "The forecast gives their young's odds for each trait, and says what would help "
-        "where there's no chance. A trait is in reach if their descendants could match it."
+        "passes on one, so look for a pair that mend each other's faults."
       </li>
       <li>
         <h3>"Rear"</h3>
@@ -54,5 +52,9 @@ pub view Story() {
         "mesh, which grows afresh in every wing."
       </li>
     </ol>
+    <p class="tip">
+      "The forecast gives a pair's odds for each trait, and says what would help where no young "
+      "could match. A trait is in reach if the pair's descendants could, in some water."
+    </p>
   </div>
 }
