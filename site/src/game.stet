@@ -101,7 +101,9 @@ pub fn toggle_kept(id: Int) {
   }
 }
 
-pub fn adjust_water(setting: Setting) { change((edit it) => it.set_water(it.water.adjusted(setting))) }
+pub fn adjust_water(setting: Setting) {
+  change((edit it) => it.set_water(it.water.adjusted(setting)))
+}
 
 // This is as long as a brood takes to fade in. A second press in that time would send it off
 // unseen.

@@ -16,6 +16,11 @@ pub fn Youth.food_name(self) -> Str { ["scarce", "lean", "fair", "rich", "teemin
 pub type Setting = food(Step) | warmth(Step)
 
 pub fn Youth.adjusted(self, setting: Setting) -> Youth {
+  claim match setting {
+    :food(food) => result.food == food and result.warmth == @warmth
+    :warmth(warmth) => result.warmth == warmth and result.food == @food
+  }
+
   match setting {
     :food(food) => Youth { ..self, food }
     :warmth(warmth) => Youth { ..self, warmth }

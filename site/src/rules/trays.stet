@@ -29,6 +29,9 @@ pub fn cards(pond: Pond, tray: Tray) -> List<Dragonfly> {
 
 // Where to look for someone's card. The open tray stays open if it has one.
 pub fn tray_with(pond: Pond, id: Int, open: Tray) -> Tray? {
+  claim (result is none) == every one in pond.alive() { one.id != id }
+  claim if result is some(tray) { cards(pond, tray).any(one => one.id == id) }
+
   try [open, :pond, :brood, :drawer].first_where(tray => cards(pond, tray).any(one => one.id == id))
 }
 
