@@ -200,17 +200,22 @@ test "the open tray stays open if it has the carrier's card" {
   expect open_tray(tab) == "Brood" and tab.texts(css(".on-table .name")) == ["Bryony ♀"]
 }
 
-test "a carrier who's leaving is marked, and is no longer named once it has gone" {
+fn open_with_carriers_leaving() -> BrowserTab {
   tab = open_forecast(open_first_release())
   for click in ["Keep Bryony", "Pond", "Willow as mother", "Reed as father"] { tab.click(click) }
   raise(tab)
-  for click in ["Pond", "Keep Bryony", "Brood"] { tab.click(click) }
+  for click in ["Pond", "Keep Bryony", "Keep Violet", "Brood"] { tab.click(click) }
+  tab
+}
+
+test "a carrier who's leaving is marked, and is no longer named once it has gone" {
+  tab = open_with_carriers_leaving()
   breadth = "breadth: Out of reach. Try Clover (66.6%), "
-  expect reasons(tab).has(breadth + "Bryony (63.8%) leaving, Violet (53.1%)")
+  expect reasons(tab).has(breadth + "Bryony (63.8%) leaving, Violet (53.1%) leaving")
   tab.click(in_row("breadth", "Bryony"))
   expect tab.texts(css(".on-table :is(.leaving, .name)")) == ["leaving", "Bryony ♀"]
   raise(tab)
-  expect reasons(tab).has(breadth + "Violet (53.1%), Flint (52.8%)")
+  expect reasons(tab).has(breadth + "Flint (52.8%), Cress (45.3%)")
 }
 
 fn are_in_view(tab: BrowserTab, selector: Str, screen: BoundingBox) -> Bool {
@@ -246,6 +251,21 @@ test "on a laptop, one click shows the whole forecast with the controls and four
   expect tab.count(css(".forecast .trait-name")) == 9 and tab.count(css(".carrier")) == 4
   expect are_in_view(tab, ".light-table, .forecast, .forecast td, .carrier, {controls}", screen)
   expect whole_cards(tab, ".slide", screen) >= if height == 800 { 8 } else { 4 }
+}
+
+// Four traits are out of reach for Willow and Reed, and each names Bryony or Violet, who are
+// leaving.
+test "the forecast still fits a laptop when its reasons take two lines, in any tray" {
+  set_time_limit(120s)
+  (width, height) = each((1280, 800), (1366, 650))
+  (tab, screen) = (open_with_carriers_leaving(), window(width, height))
+  tab.resize(width, height)
+  expect tab.count(css(".reason:has(em)")) == 4
+  for tray in ["Pond", "Brood", "Drawer"] {
+    tab.click(tray)
+    expect are_in_view(tab, ".light-table, .forecast, .carrier, {controls}", screen)
+    expect whole_cards(tab, ".slide", screen) >= min(4, tab.count(css(".slide")))
+  }
 }
 
 test "a carrier's card is brought into view, from wherever its name is" {
