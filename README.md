@@ -142,15 +142,24 @@ the code panics and no brood is raised. That misses are rare is **only tested**,
 a one-off search of the first 3,000, the worst was slate 1772, where one mesh in thirteen misses.
 
 That the goal can be reached in good time is **only tested**: a scripted keeper wins each of the
-first four slates within 30 seasons. It's **proved** that a warning about a missing gene always
-names someone. That it warns of the right genes and names the right carriers is only tested, as are
-the other hints.
+first four slates within 30 seasons. So is the wording of a wing's notes.
 
 ### The forecast gives the true odds of the next brood
 
 With both parents chosen, it shows their copies of each gene against the fossil's, and how many young
-in four would fall under, match and go over each trait in the chosen water. No young turns out in a way
-that had no chance. It gives the chance of a twin, for one young and for the brood, rounded down.
+in four would fall under, match and go over each trait in the chosen water. It gives the chance of a
+twin, for one young and for the brood. It stores nothing, and changes no inheritance, wing or score.
+
+It's **proved** that:
+
+- each gene's odds count the four ways of taking one copy from each parent
+- no young of the brood that's then raised turns out in a way that had no chance, in any trait, and
+  none is a twin when there was to be no twin
+- a twin's chance is the product of the nine chances of a match, and the brood's is the chance of at
+  least one in eight, rounded down to a tenth of a percent.
+
+That those four ways are equally likely, and that each gene is passed on by itself, is **only
+tested**, by breeding. So is that the page follows each change of parent or water, in every tab.
 
 ### A trait is out of reach just when no descendant could match it
 
@@ -158,17 +167,26 @@ Where no young could match a trait, the forecast gives the first reason that's t
 
 1. **Change the water.** It offers the setting with the best odds, or the lower on a tie.
 2. **In a later brood.** Descendants of just these two could match it, in some water.
-3. **Out of reach.** It names the three best-scoring carriers of the fossil's form in the whole pond,
-   with the elder first on a tie, and marks any who's leaving. A click on a name shows that one's card.
+3. **Out of reach.** It names the three best-scoring carriers of the fossil's form in the whole
+   pond, with the elder first on a tie, and marks any who's leaving. A click on a name shows that
+   one's card.
 
-Once a parent is chosen, each card of the other sex says how many traits are in reach with that parent.
+It's **proved** that the reason, the setting and the carriers follow those rules, that someone is
+always named, and that a setting leaves the other slider alone. So is that no descendant of just
+those two, in any generation or water, matches a trait that's out of reach, and that some grandchild
+could match any other trait.
+
+Once a parent is chosen, each card of the other sex says how many traits are in reach with that
+parent. That count is **only tested**, as are the "leaving" mark and what a click on a name or a
+setting does.
 
 ### The controls stay in view
 
 At 1280 by 800 and 1366 by 650, the water, the twin's chance and "Raise a brood" are always in view.
 One click shows the whole forecast, together with those and at least four cards. At 390 by 800 the
 forecast is next to the water, in type of at least 11 pixels, and a card stays in view when its wing
-is tapped. No card moves when its figure appears.
+is tapped. No card moves when its figure appears. All that is **only tested**, and the type's size
+just by the height of its lines.
 
 ## Choices where the brief was silent
 
@@ -179,6 +197,14 @@ is tapped. No card moves when its figure appears.
 - A slate's number decides its fossil and its starting pond, so those are the same for everyone.
 - A new slate opens on the Pond tray, in every tab.
 - The key shows a wing's colour only in the views that draw it in that colour.
+- On a wide screen, "Forecast" opens it between the light table and the notes, until it's pressed
+  again or the page is reloaded. The light table shrinks if it has to. In one column it's always
+  open.
+- The line about a twin also counts the traits that are out of reach, so that's seen with the
+  forecast closed.
+- A carrier's name stays in the open tray if its card is there. Otherwise it opens the first of
+  Pond, Brood and Drawer that has it.
+- A carrier from the latest brood isn't marked "leaving", just as its card isn't.
 
 ## Limits
 
@@ -193,12 +219,14 @@ is tapped. No card moves when its figure appears.
 - `site/src/rules/` has no vars or views. `genes` and `traits` lead to a `frame` of main veins, whose
   panels `growth`, `voronoi` and `weld` fill with cells. `mesh` checks them, and `tiling` has that
   proof. `survey` and `likeness` judge a `wing`, `pond` is the game, `trays` lists its cards, and
-  `save` writes and reads it.
+  `save` writes and reads it. `forecast` has a pair's odds, `advice` the reasons, and `descent` the
+  proof about what's out of reach.
 - `site/src/game.stet` has the state, and `site/src/views/` draws it.
 - A save holds each wing's genes, water, seed and score, and not its cells. So a change to how wings
   grow or are judged has to leave saved wings growing and scoring as they did. The test of
   `site/src/golden/first_release.json` fails if a change moves any score in that game.
 
-The page uses Stet's look, zoomable, data_table, tabs, dialog, toasts, tooltips and icons. The regions
-and the traits aren't data_tables, since they're small fixed sets of tiles with nothing to sort, and
-as rows they wouldn't fit under the light table.
+The page uses Stet's look, zoomable, data_table, tabs, dialog, toasts, tooltips and icons. The
+logbook and the forecast are data_tables. The regions and the traits in a wing's notes aren't, since
+they're small fixed sets of tiles with nothing to sort, and as rows they wouldn't fit under the
+light table.
