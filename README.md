@@ -9,8 +9,8 @@ A split slate shows one perfect wing. Breed the dragonflies in your pond until o
 3. **Rear.** Set the food and the warmth, and raise a brood of eight. Food makes the cells finer, and
    warmth draws them out.
 
-Each record goes in the drawer. At 95% the wing flies again, and there's always another slate. The
-game is saved in your browser.
+Each record goes in the drawer. At 95% the wing flies again, and there's always another slate, to
+which the winner comes along. The game is saved in your browser.
 
 It's a page of HTML and SVG, written in Stet. Stet's pages are experimental, and this one has been
 tried only in Chromium.
@@ -115,6 +115,16 @@ It's **proved** that the page only splits the next slate after you've agreed to 
 proofs about pages are experimental. That nothing else sends you back to slate 1 is **only tested**.
 So is that genes are passed on in Mendel's proportions.
 
+### The winner comes along to the next slate
+
+When a won slate is left, the closest in its drawer joins the next starting pond, with the same genes
+and wing and a new score. It's called "Old Violet" there, and is otherwise like the other seven.
+Leaving a slate that isn't won brings nobody. A slate's number alone decides its fossil.
+
+The winner takes the place of the lowest-scoring one of its own sex that the pond can spare, and the
+later card on a tie. One can't be spared if a gene of the fossil would go with it. If none of the four
+can be, the winner stays behind and the question doesn't name it.
+
 ### Nobody is lost to one click
 
 The Pond tray has cards for the starting pond, the pinned, and anyone else from an earlier brood who
@@ -194,7 +204,10 @@ just by the height of its lines.
 - No two meshes are alike, so even the fossil's twin scores about 98%. That's why the goal is 95%.
 - The starting pond, the drawer, the current parents and up to eight pinned dragonflies can always
   breed. The rest fly off when the next brood is raised.
-- A slate's number decides its fossil and its starting pond, so those are the same for everyone.
+- A slate's number decides its fossil and its starting pond, so those are the same for everyone, but
+  for a winner's place.
+- A winner that has 95% against the new fossil too has won that slate, and can come along again. It's
+  still "Old Violet".
 - A new slate opens on the Pond tray, in every tab.
 - The key shows a wing's colour only in the views that draw it in that colour.
 - On a wide screen, "Forecast" opens it between the light table and the notes, until it's pressed
