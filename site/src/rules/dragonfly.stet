@@ -12,7 +12,15 @@ pub table Sex | sign: Str | role: Str {
 }
 
 // Ids count up from 0 in order of emergence, and give each dragonfly its sex, season and name.
-pub data Dragonfly { key id: Size, origin: Origin, likeness: Score }
+pub data Dragonfly {
+  key id: Size,
+  origin: Origin,
+  likeness: Score,
+  // The winner of the last slate has the id of the one whose place it took, and is named for the id
+  // that it first had.
+  former_id: Size? = none,
+}
+
 pub Dragonfly is Json
 
 pub fn emerge(id: Size, origin: Origin, fossil: Wing) -> Dragonfly {
@@ -20,6 +28,11 @@ pub fn emerge(id: Size, origin: Origin, fossil: Wing) -> Dragonfly {
   claim result.is_scored_against(fossil)
 
   Dragonfly { id, origin, likeness: overall(judge(grow(origin), fossil)) }
+}
+
+// The same dragonfly in the next slate's pond, where it has another's id.
+pub fn Dragonfly.brought_along(self, id: Size, fossil: Wing) -> Dragonfly {
+  Dragonfly { ..emerge(id, @origin, fossil), former_id: @former_id else @id }
 }
 
 // Whether the score on its card is what its own wing earns, laid over this fossil.
@@ -34,7 +47,11 @@ pub fn Dragonfly.sex(self) -> Sex {
 // Those of the starting pond are from season 0.
 pub fn Dragonfly.season(self) -> Int { @id / brood_size }
 
-pub fn Dragonfly.name(self) -> Text { name_of(@id) }
+pub fn Dragonfly.won_last_slate(self) -> Bool { @former_id is not none }
+
+pub fn Dragonfly.name(self) -> Text {
+  if @former_id is some(id) { "Old {name_of(id)}" } else { name_of(@id) }
+}
 
 const names: List<Text> = [
   "Iris", "Reed", "Willow", "Alder", "Cress", "Flint", "Tansy", "Moss",

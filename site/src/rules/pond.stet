@@ -84,19 +84,55 @@ pub fn Pond.new(slate: Int) -> Pond {
   claim result.slate == slate and result.seasons.is_empty()
   claim every one in result.alive() { one.is_scored_against(grow(result.fossil)) }
 
-  var rng = random.new(slate)
-  wild = List.filled_by(brood_size, _ => wild_genome(edit rng))
-  youth = Youth { food: 1 + rng.below(3), warmth: rng.below(5) }
-  fossil = reared(distant_ancestor(wild, edit rng), youth, edit rng)
+  Stock { fossil, wild } = Stock(slate)
   wing = grow(fossil)
   var founders = List<Dragonfly>()
-  for id, genome in wild {
-    invariant genomes(founders) == wild[..id]
-
-    founders.push(emerge(id, reared(genome, Youth {}, edit rng), wing))
-  }
+  for id, origin in wild { founders.push(emerge(id, origin, wing)) }
 
   Pond { slate, fossil, founders, drawer: Drawer(closest(founders)) }
+}
+
+// A slate's fossil and its usual eight, before any wing is grown.
+data Stock { fossil: Origin, wild: List<Origin> }
+
+fn Stock.new(slate: Int) -> Stock {
+  var rng = random.new(slate)
+  pool = List.filled_by(brood_size, _ => wild_genome(edit rng))
+  youth = Youth { food: 1 + rng.below(3), warmth: rng.below(5) }
+  fossil = reared(distant_ancestor(pool, edit rng), youth, edit rng)
+  var wild = List<Origin>()
+  for genome in pool { wild.push(reared(genome, Youth {}, edit rng)) }
+
+  Stock { fossil, wild }
+}
+
+// The ids of those of the winner's sex that it could replace, with none of the fossil's genes lost.
+fn Stock.places_for(self, winner: Dragonfly) -> List<Size> {
+  var places = List<Size>()
+  for id in winner.id % 2..brood_size by 2 {
+    var pool = @wild.map(origin => origin.genome)
+    pool[id] = winner.origin.genome
+    if @fossil.genome.is_drawn_from(pool) { places.push(id) }
+  }
+
+  places
+}
+
+// Who would come along, if this slate were left now.
+pub fn Pond.companion(self) -> Dragonfly? {
+  winner = @drawer.closest()
+  if @is_revived() and not Stock(@slate + 1).places_for(winner).is_empty() { winner } else { none }
+}
+
+// The next slate's starting pond, with any companion in it.
+pub fn Pond.next(self) -> Pond {
+  usual = Pond(@slate + 1)
+  winner = @companion() else return usual
+  places = Stock(@slate + 1).places_for(winner)
+  place = places.min_by(id => (usual.founders[id].likeness, -id)) else panic("there's no place")
+  var founders = copy usual.founders
+  founders[place] = winner.brought_along(place, grow(usual.fossil))
+  Pond { ..usual, founders, drawer: Drawer(closest(founders)) }
 }
 
 // Of several genomes from the pool, this takes the one that's least like anyone in it, so that

@@ -1,5 +1,5 @@
 import ./keeper
-import ./samples { middling }
+import ./samples { genome_of, middling, origin_of }
 
 fn paired(slate: Int) -> Pond {
   var pond = Pond(slate)
@@ -181,4 +181,126 @@ fn seasons_to_revive(slate: Int) -> Int {
 test "a careful keeper brings each wing back, though never at once" {
   set_time_limit(120s)
   expect 3 <= seasons_to_revive(each(1..5)) <= 30
+}
+
+// The ids of the winners in the tests below.
+pub const violet = 18
+pub const pike = 31
+pub const marigold_2 = 70
+
+// The game played on until this young emerges, with the fossil's own genes and water. It has the
+// fossil's mesh too, unless it's given another seed.
+pub fn won_by(id: Size, take game: Pond, seed: Int? = none) -> Pond {
+  if game.mother is none { game.toggle_parent(0) }
+  if game.father is none { game.toggle_parent(1) }
+  while game.seasons.size + 1 < id / 8 { game.breed(game.seasons.size) }
+
+  // Its own brood's record, if there is one, has to be this young's.
+  var drawer = copy game.drawer
+  game.breed(game.seasons.size)
+  twin = emerge(id, Origin { ..game.fossil, seed: seed else game.fossil.seed }, grow(game.fossil))
+  var brood = copy game.brood, seasons = copy game.seasons
+  brood[id % 8] = twin
+  drawer.offer(twin)
+  seasons[id / 8 - 1].best = twin.likeness
+  Pond { ..game, brood, drawer, seasons }
+}
+
+pub fn violet_beaten_by_pike() -> Pond { won_by(pike, won_by(violet, Pond(1), seed: 1)) }
+
+fn roll(dragonflies: [Dragonfly]) -> Text {
+  dragonflies.map(one => "{one.name()} {one.likeness}").join(", ")
+}
+
+fn females(pond: Pond) -> Text { roll(pond.founders.filter(one => one.sex() == :female)) }
+
+test "the winner takes the place of the lowest of its sex, with its own wing and a new score" {
+  won = won_by(violet, Pond(1))
+  next = won.next()
+  expect won.companion()?.name() == "Violet"
+  expect roll(next.founders)
+    == "Iris 437, Reed 530, Willow 442, Alder 460, Cress 453, Flint 528, Old Violet 331, Moss 359"
+  expect grow(next.founders[6].origin).mesh == grow(won.fossil).mesh
+  expect next == Pond { ..Pond(2), founders: next.founders }
+}
+
+test "the winner comes for one slate only, and an unwon slate brings nobody" {
+  second = won_by(violet, Pond(1)).next()
+  expect second.companion() is none and second.next() == Pond(3)
+  expect roll(won_by(pike, second).next().founders)
+    == "Iris 602, Old Pike 388, Willow 346, Alder 659, Cress 538, Flint 564, Tansy 572, Moss 504"
+}
+
+test "the later card goes on a tie, and a winner who's the best is the drawer's first" {
+  expect roll([Pond(16).founders[0], Pond(16).founders[6]]) == "Iris 347, Tansy 347"
+  next = won_by(marigold_2, Pond(15)).next()
+  expect females(next) == "Iris 347, Willow 412, Cress 386, Old Marigold 2 436"
+  expect roll(next.drawer.attempts) == "Old Marigold 2 436"
+}
+
+test "the winner is the closest in the drawer, and not the first to reach the goal" {
+  won = violet_beaten_by_pike()
+  expect won.drawer.attempts.filter(one => one.likeness >= 950).map(one => one.name())
+    == ["Violet", "Pike"]
+  expect roll(won.next().founders[6..]) == "Tansy 272, Old Pike 331"
+}
+
+test "the lowest stays if she alone has one of the fossil's genes, and the next lowest goes" {
+  expect females(Pond(88)) == "Iris 335, Willow 272, Cress 420, Tansy 310"
+  expect females(won_by(8, Pond(87)).next()) == "Iris 335, Willow 272, Cress 420, Old Lily 403"
+}
+
+// The fossil has the top form of every gene. Each female alone has that form of one of the first
+// four.
+fn with_no_female_to_spare() -> Stock {
+  wild = List.filled_by(8, id => {
+    origin_of(genome_of(List.filled_by(8, at => if at >= 4 or id == 2 * at { 4 } else { 0 })))
+  })
+
+  Stock { fossil: origin_of(genome_of([4; 8])), wild }
+}
+
+test "an only carrier can be replaced just by a winner who has that gene too" {
+  stock = with_no_female_to_spare()
+  plain = Dragonfly { id: violet, origin: origin_of(middling()), likeness: 1000 }
+  expect stock.places_for(plain).is_empty()
+  expect stock.places_for(Dragonfly { ..plain, id: pike }) == [1, 3, 5, 7]
+  expect stock.places_for(Dragonfly { ..plain, origin: stock.wild[4] }) == [4]
+}
+
+// The fossils of slates 237,585 and 237,586 are 98% alike.
+test "a winner who wins the next slate too comes along again, under the same name" {
+  second = won_by(violet, Pond(237_585)).next()
+  expect second.is_revived() and second.companion()?.name() == "Old Violet"
+  expect second.next().founders.filter(one => one.won_last_slate()).map(one => one.name())
+    == ["Old Violet"]
+}
+
+// This tries each of the winner's sex from the lowest up, until the pond would be read from a save.
+fn founders_by_trial(won: Pond) -> List<Dragonfly> {
+  (usual, winner) = (Pond(won.slate + 1), won.drawer.closest())
+  for one in usual.founders.reversed().sorted_by(one => one.likeness) {
+    if one.sex() != winner.sex() { continue }
+    unscored = Dragonfly { ..one, origin: winner.origin, former_id: winner.id }
+    if not is_read(altered(usual, one, unscored)) { continue }
+    newcomer = Dragonfly {
+      ..unscored,
+      likeness: emerge(0, winner.origin, grow(usual.fossil)).likeness,
+    }
+
+    return usual.founders.map(other => if other == one { newcomer } else { other })
+  }
+
+  usual.founders
+}
+
+// From 87 on, these lead to slates where the lowest of one sex can't be spared.
+test "the next pond agrees with trying each place in turn" {
+  set_time_limit(120s)
+  won = won_by(each(8, 9), Pond(each(2, 3, 4, 81, 87, 340, 825, 1194, 1263, 1707, 1861, 2203)))
+  next = won.next()
+  expect next.founders == founders_by_trial(won)
+  expect next.fossil == Pond(next.slate).fossil and next.has_true_scores()
+  expect next.drawer.attempts.map(one => one.likeness)
+    == [next.founders.map(one => one.likeness).max() else 0]
 }
