@@ -131,7 +131,8 @@ pub action ask_for_next_slate() {
   skip if running
 
   leaving = @current.slate
-  detail = "It has a new fossil and a new pond. This pond, its drawer and its logbook will go."
+  var detail = "It has a new fossil and a new pond. This pond, its drawer and its logbook will go."
+  if @current.companion() is some(winner) { detail.add(" {winner.name()} will come with you.") }
   if await dialog.confirm(
     "Split the next slate?",
     detail: detail,
@@ -145,7 +146,7 @@ pub action ask_for_next_slate() {
 // Another tab may have left this slate already, and then its new pond is kept.
 fn leave_slate(leaving: Int) {
   change((edit it) => {
-    if it.slate == leaving { it = Pond(leaving + 1) }
+    if it.slate == leaving { it = it.next() }
   })
 }
 

@@ -1,7 +1,7 @@
 // One game: a fossil, and the dragonflies that are being bred toward it.
 import json { Json }
 import random { Rng }
-import ./dragonfly { Dragonfly, Sex, brood_size, emerge }
+import ./dragonfly { Dragonfly, Sex, brood_size, emerge, name_of }
 import ./drawer { Drawer }
 import ./genes { Genome, cross, draw_from, wild_genome }
 import ./likeness { Score, revival }
@@ -244,6 +244,9 @@ pub fn Pond.parent(self, sex: Sex) -> Dragonfly? {
 }
 
 fn Pond.parents(self) -> List<Dragonfly> { Sex.all.filter_map(sex => @parent(sex)) }
+
+// The name of anyone who's been in this pond, even if it has flown off.
+pub fn Pond.name_of(self, id: Size) -> Text { @founders.get(id)?.name() else name_of(id) }
 
 pub fn Pond.is_kept(self, id: Int) -> Bool { @kept.any(one => one.id == id) }
 

@@ -1,23 +1,23 @@
 import fields
 import extra/data_table
-import ../rules/dragonfly { name_of }
 import ../rules/likeness { Score, percent }
-import ../rules/pond { Season }
+import ../rules/pond { Pond }
 
 data Entry { season: Int, parents: Text, water: Text, best: Score }
 Entry is fields.Fields
 
-fn entry(number: Int, season: Season) -> Entry {
+fn entry(pond: Pond, number: Int) -> Entry {
+  season = pond.seasons[number - 1]
   Entry {
     season: number,
-    parents: "{name_of(season.mother)} × {name_of(season.father)}",
+    parents: "{pond.name_of(season.mother)} × {pond.name_of(season.father)}",
     water: "{season.water.food_name()}, {season.water.celsius()} °C",
     best: season.best,
   }
 }
 
-pub view Logbook(seasons: List<Season>) {
-  live entries = List.filled_by(seasons.size, i => entry(i + 1, seasons[i])).reversed()
+pub view Logbook(pond: Pond) {
+  live entries = List.filled_by(pond.seasons.size, i => entry(pond, i + 1)).reversed()
   live columns = [
     data_table.column("season", "Season"),
     data_table.column("parents", "Parents", sortable: false),

@@ -38,7 +38,7 @@ pub view Masthead() {
           :help => <Story/>
           :logbook => {
             <h2>"Logbook"</h2>
-            <Logbook seasons={game.current.seasons}/>
+            <Logbook pond={game.current}/>
           }
         }
       </div>

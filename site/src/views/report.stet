@@ -1,6 +1,6 @@
 // What's under the light table: all about the wing that's on it, or else how to play.
 import ../game
-import ../rules/dragonfly { Dragonfly, name_of }
+import ../rules/dragonfly { Dragonfly }
 import ../rules/likeness { percent, revival }
 import ./regions { RegionList }
 import ./trait_notes { TraitNotes }
@@ -23,8 +23,10 @@ pub view Report() {
 
 fn history(one: Dragonfly) -> Text {
   youth = "Grew up at {one.origin.youth.celsius()} °C on {one.origin.youth.food_name()} food."
+  if one.won_last_slate() { return "Won slate {game.current.slate - 1}. {youth}" }
   season = game.current.seasons.get(one.season() - 1) else return "From the starting pond. {youth}"
-  "Season {one.season()}, from {name_of(season.mother)} and {name_of(season.father)}. {youth}"
+  (mother, father) = (game.current.name_of(season.mother), game.current.name_of(season.father))
+  "Season {one.season()}, from {mother} and {father}. {youth}"
 }
 
 pub view Story() {

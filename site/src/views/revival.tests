@@ -8,8 +8,8 @@ import ../rules/save
 with test_tabs
 
 // A careful keeper's pond, with the pair chosen that's about to bring the wing back.
-fn on_the_brink() -> Pond {
-  var game_so_far = Pond(5)
+pub fn on_the_brink(slate: Int) -> Pond {
+  var game_so_far = Pond(slate)
   for seed in 0..30 {
     plan_season(edit game_so_far)
     before = copy game_so_far
@@ -37,7 +37,7 @@ test "the page calls 95.0% a win, and not 94.9%" {
 
 test "the first wing to reach 95% is celebrated, and only that one" {
   set_time_limit(120s)
-  tab = open_pond(on_the_brink())
+  tab = open_pond(on_the_brink(5))
   var season = ""
   while tab.texts(css(".standing b"))[0] < "95" {
     expect tab.count(role(:dialog)) == 0

@@ -1,0 +1,149 @@
+import test_tabs { BrowserTab, css, open_tab, wait }
+import ./helpers { open_first_release, open_pond, path_of, raise, saved_pond }
+import ./rules/pond { marigold_2, pike, violet, violet_beaten_by_pike, won_by }
+import ./views/revival { on_the_brink }
+
+with test_tabs
+
+const usual_question =
+  "It has a new fossil and a new pond. This pond, its drawer and its logbook will go."
+
+fn question(tab: BrowserTab) -> Text { tab.texts(css("dialog p")).join(" ") }
+
+fn split(tab: BrowserTab) {
+  tab.click("Next slate")
+  tab.click("Split it")
+}
+
+// Opens the tray, and reads each card's name and score.
+fn roll(tab: BrowserTab, tray: Str) -> Text {
+  tab.click(tray)
+  (names, scores) = (tab.texts(css(".tray .name")), tab.texts(css(".tray .score")))
+  List.filled_by(names.size, i => "{names[i]} {scores[i]}").join(", ")
+}
+
+const second_pond =
+  "Iris ♀ 43.7%, Reed ♂ 53.0%, Willow ♀ 44.2%, Alder ♂ 46.0%, Cress ♀ 45.3%, Flint ♂ 52.8%"
+
+fn open_with_old_violet() -> BrowserTab {
+  tab = open_pond(won_by(violet, Pond(1)))
+  split(tab)
+  tab
+}
+
+// The save is of the kind that was written before winners came along.
+test "the winner is named in the question, and comes along only if the slate is split" {
+  set_time_limit(120s)
+  won = won_by(violet, Pond(1))
+  (tab, other) = (open_pond(won), open_tab("/"))
+  (text, screen) = (tab.stored(:local, "pond") else "", tab.screen())
+  expect tab.is_visible("Closest 100.0%, flying again") and not text.contains("former_id")
+  tab.click("Next slate")
+  expect question(tab) == "{usual_question} Violet will come with you."
+  tab.click("Stay")
+  expect tab.stored(:local, "pond") == text and tab.screen() == screen
+  split(tab)
+  wait(1s)
+  for is_reloaded in [false, true] {
+    if is_reloaded { tab.reload() }
+    for shown in [tab, other] {
+      expect shown.is_visible("Slate 2") and shown.is_visible("Fossil, 453 cells")
+      expect roll(shown, "Pond") == "{second_pond}, Old Violet ♀ 33.1%, Moss ♂ 35.9%"
+      expect roll(shown, "Drawer") == "Reed ♂ 53.0%"
+      expect shown.texts(css(".pair")) == ["choose a mother × choose a father"]
+    }
+  }
+}
+
+test "the winner's wing is drawn cell for cell as it was on the slate that it won" {
+  tab = open_pond(won_by(violet, Pond(1)))
+  tab.click("Examine Violet")
+  cells = path_of(tab, ".on-table .cells")
+  split(tab)
+  tab.click("Examine Old Violet")
+  expect path_of(tab, ".on-table .cells") == cells
+}
+
+test "the winner has its own notes and no pin, and is a carrier and a mate like any other" {
+  tab = open_with_old_violet()
+  tab.click("Examine Old Violet")
+  expect tab.texts(css(".report h2")) == ["Old Violet ♀"]
+  expect tab.is_visible("Old Violet, 457 cells") and tab.count(css(".pin")) == 0
+  expect tab.texts(css(".history")) == ["Won slate 1. Grew up at 14 °C on fair food."]
+  for click in ["Iris as mother", "Reed as father", "Forecast"] { tab.click(click) }
+  expect tab.texts(css(".forecast tbody td:last-child"))[3]
+    == "Out of reach. Try Flint (52.8%), Old Violet (33.1%)"
+  tab.click("Flint as father")
+  expect tab.texts(css(".on-table .in-reach")) == ["9 of 9 in reach"]
+}
+
+test "the winner isn't taken for a later young of its name, and stays for the whole slate" {
+  set_time_limit(120s)
+  tab = open_with_old_violet()
+  for click in ["Old Violet as mother", "Flint as father"] { tab.click(click) }
+  expect tab.texts(css(".pair")) == ["Old Violet × Flint"]
+  for _ in 0..2 { raise(tab) }
+  tab.click("Examine Violet")
+  expect tab.texts(css(".history"))
+    == ["Season 2, from Old Violet and Flint. Grew up at 20 °C on fair food."]
+  for click in ["Pond", "Iris as mother"] { tab.click(click) }
+  raise(tab)
+  expect roll(tab, "Pond") == "{second_pond}, Old Violet ♀ 33.1%, Moss ♂ 35.9%"
+  expect tab.count(css(".leaving")) == 0
+  tab.click("Logbook")
+  expect tab.texts(css("dialog tbody td:nth-child(2)"))
+    == ["Iris × Flint", "Old Violet × Flint", "Old Violet × Flint"]
+}
+
+fn third_pond(second_card: Str) -> Text {
+  "Iris ♀ 60.2%, {second_card}, Willow ♀ 34.6%, Alder ♂ 65.9%, "
+    + "Cress ♀ 53.8%, Flint ♂ 56.4%, Tansy ♀ 57.2%, Moss ♂ 50.4%"
+}
+
+test "the next winner comes in place of the last" {
+  tab = open_pond(won_by(pike, won_by(violet, Pond(1)).next()))
+  split(tab)
+  expect roll(tab, "Pond") == third_pond("Old Pike ♂ 38.8%")
+  tab.click("Examine Old Pike")
+  expect tab.texts(css(".history"))[0].starts_with("Won slate 2. ")
+}
+
+test "leaving a slate that isn't won brings nobody" {
+  tab = open_with_old_violet()
+  tab.click("Next slate")
+  expect question(tab) == usual_question
+  tab.click("Split it")
+  expect roll(tab, "Pond") == third_pond("Reed ♂ 31.2%") and saved_pond(tab) == Pond(3)
+}
+
+test "a winner who's the best in the new pond has the drawer's only wing" {
+  tab = open_pond(won_by(marigold_2, Pond(15)))
+  split(tab)
+  expect tab.texts(css(".tray .name"))[6] == "Old Marigold 2 ♀"
+  expect roll(tab, "Drawer") == "Old Marigold 2 ♀ 43.6%"
+  expect tab.is_visible("Closest 43.6%, goal 95%")
+}
+
+// A careful keeper's first slate, at the moment that it's won.
+fn open_celebrating() -> BrowserTab {
+  tab = open_pond(on_the_brink(1))
+  while not tab.is_visible("It flies again.") { raise(tab) }
+  tab
+}
+
+test "the one who beat the first winner comes along, by either button" {
+  set_time_limit(120s)
+  button = each("Next slate", "Find another fossil")
+  tab = if button == "Next slate" { open_tab("/") } else { open_celebrating() }
+  tab.store(:local, "pond", save.write(violet_beaten_by_pike()))
+  wait(1s)
+  tab.click(button)
+  expect question(tab) == "{usual_question} Pike will come with you."
+  tab.click("Split it")
+  expect roll(tab, "Pond") == "{second_pond}, Tansy ♀ 27.2%, Old Pike ♂ 33.1%"
+}
+
+test "a game that's under way gains nobody" {
+  tab = open_first_release()
+  expect roll(tab, "Pond").ends_with("{second_pond}, Tansy ♀ 27.2%, Moss ♂ 35.9%")
+}
