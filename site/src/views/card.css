@@ -45,6 +45,8 @@ svg {
 }
 .label :global(.dots) { grid-row: span 2; }
 .name { font-family: var(--font-heading); font-size: 1rem; }
+/* A winner's name is longer, and two lines of this fit beside the button. */
+.name.old { overflow: visible; font-size: 0.8rem; line-height: 0.75rem; white-space: normal; }
 .score, .in-reach { grid-area: 2 / 2 / 3 / 4; font-variant-numeric: tabular-nums; }
 .score { justify-self: start; color: var(--amber); font-size: 0.78rem; }
 .in-reach { justify-self: end; color: #c5d6d2; font-size: 0.7rem; }
@@ -94,4 +96,10 @@ svg {
   .label { column-gap: 0.3rem; padding-inline-start: 0.35rem; }
   .name { overflow: hidden; font-size: 0.88rem; text-overflow: ellipsis; }
   .parent { padding-inline: 0.3rem; font-size: 0.75rem; }
+}
+
+/* Here a winner's name can take three lines. */
+@media (max-width: 24rem) {
+  .slide:has(.old) { --button-height: 2.25rem; }
+  .name.old { font-size: 0.75rem; }
 }

@@ -46,7 +46,7 @@ pub view Card(one: Dragonfly) {
     }
     <div class="label">
       <TraitDots origin={@origin}/>
-      <span class="name">"{one.name()} {one.sex().sign}"</span>
+      <span class="name" class.old={one.won_last_slate()}>"{one.name()} {one.sex().sign}"</span>
       <span class="score">{percent(one.likeness)}</span>
       <button
         class="small parent"

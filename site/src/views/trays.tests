@@ -1,9 +1,11 @@
 import test_tabs { BrowserTab, css, open_tab, wait }
-import ../helpers { open_first_release, open_paired, open_pond, raise, whole_cards, window }
+import ../helpers {
+  is_within, open_first_release, open_paired, open_pond, raise, whole_cards, window,
+}
 import ../rules/dragonfly { name_of }
 import ../rules/keeper { plan_season }
 import ../rules/likeness { percent }
-import ../rules/pond { Pond }
+import ../rules/pond { Pond, marigold_2, won_by }
 import ../rules/traits { Youth }
 
 with test_tabs
@@ -246,4 +248,20 @@ test "on a phone, a card stays in view when its wing is the first to be tapped" 
   tab.tap("Examine Cress")
   wait(1s)
   expect whole_cards(tab, "#card-4.on-table", window(390, 800)) == 1
+}
+
+test "a winner's whole name fits on its card, in the Pond tray and in the drawer" {
+  set_time_limit(120s)
+  tab = open_pond(won_by(marigold_2, Pond(15)).next())
+  tab.resize(each(1280, 390, 360, 320), 800)
+  for click in ["Examine Old Marigold 2", "Flint as father"] { tab.click(click) }
+  for tray in ["Pond", "Drawer"] {
+    tab.click(tray)
+    (name, box) = (css(".on-table .name"), tab.bounding_box(css(".on-table .name")))
+    expect tab.texts(name) == ["Old Marigold 2 ♀"] and not tab.overflows_horizontally(name)
+    expect is_within(box, tab.bounding_box(css(".on-table .label")))
+    others = tab.bounding_boxes(css(".on-table :is(.dots, .parent, .score, .in-reach, .ticket)"))
+    expect others.all(other => not box.overlaps(other))
+    expect not tab.overflows_horizontally(css("html"))
+  }
 }
