@@ -31,6 +31,7 @@ test "the rules can be read again in the middle of a game" {
   tab.click("How to play")
   expect tab.texts(css("dialog h3")) == ["Compare", "Pair", "Rear"]
   expect tab.has_text(css("dialog"), "The forecast gives a pair's odds for each trait")
+  expect tab.has_text(css("dialog"), "its winner comes with you to the next pond")
   tab.press("escape")
   expect tab.count(role(:dialog)) == 0
 }

@@ -58,5 +58,8 @@ pub view Story() {
       "The forecast gives a pair's odds for each trait, and says what would help where no young "
       "could match. A trait is in reach if the pair's descendants could, in some water."
     </p>
+    <p class="tip">
+      "When you leave a slate that you've won, its winner comes with you to the next pond."
+    </p>
   </div>
 }
