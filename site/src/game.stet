@@ -127,12 +127,21 @@ pub var celebrated: Dragonfly? = none
 
 pub fn end_celebration() { @celebrated = none }
 
-pub action ask_for_next_slate() {
-  skip if running
+// The slate that the player is being asked about leaving.
+var slate_in_question: Int? = none
 
-  leaving = @current.slate
+pub fn ask_for_next_slate() { @slate_in_question = @current.slate }
+
+live companion = @current.companion()
+
+// Another tab can breed a new winner while the question is open, and then it names that one.
+task ask_to_leave {
+  run while @slate_in_question is not none
+  restart on @companion
+
+  leaving = @slate_in_question else return
   var detail = "It has a new fossil and a new pond. This pond, its drawer and its logbook will go."
-  if @current.companion() is some(winner) { detail.add(" {winner.name()} will come with you.") }
+  if @companion is some(winner) { detail.add(" {winner.name()} will come with you.") }
   if await dialog.confirm(
     "Split the next slate?",
     detail: detail,
@@ -141,6 +150,8 @@ pub action ask_for_next_slate() {
   ) {
     leave_slate(leaving)
   }
+
+  @slate_in_question = none
 }
 
 // Another tab may have left this slate already, and then its new pond is kept.

@@ -42,6 +42,7 @@ test "the winner is named in the question, and comes along only if the slate is 
   expect question(tab) == "{usual_question} Violet will come with you."
   tab.click("Stay")
   expect tab.stored(:local, "pond") == text and tab.screen() == screen
+  expect tab.is_focused("Next slate")
   split(tab)
   wait(1s)
   for is_reloaded in [false, true] {
@@ -146,4 +147,34 @@ test "the one who beat the first winner comes along, by either button" {
 test "a game that's under way gains nobody" {
   tab = open_first_release()
   expect roll(tab, "Pond").ends_with("{second_pond}, Tansy ♀ 27.2%, Moss ♂ 35.9%")
+}
+
+test "a question that's open follows a win in another tab, and that winner comes along" {
+  tab = open_tab("/")
+  tab.click("Next slate")
+  expect question(tab) == usual_question
+  for (game, name) in [
+    (won_by(violet, Pond(1), seed: 1), "Violet"),
+    (violet_beaten_by_pike(), "Pike"),
+  ] {
+    tab.store(:local, "pond", save.write(game))
+    wait(1s)
+    expect question(tab) == "{usual_question} {name} will come with you."
+  }
+
+  tab.click("Split it")
+  expect roll(tab, "Pond") == "{second_pond}, Tansy ♀ 27.2%, Old Pike ♂ 33.1%"
+  expect tab.count(css("dialog")) == 0
+}
+
+test "if two tabs both split a won slate, the winner comes once and stays" {
+  won = won_by(violet, Pond(1))
+  (one, other) = (open_pond(won), open_tab("/"))
+  for tab in [one, other] { tab.click("Next slate") }
+  for tab in [one, other] {
+    tab.click("Split it")
+    wait(1s)
+  }
+
+  expect saved_pond(one) == won.next() and other.is_visible("Examine Old Violet")
 }
