@@ -24,7 +24,7 @@ pub data Dragonfly {
 pub Dragonfly is Json
 
 pub fn emerge(id: Size, origin: Origin, fossil: Wing) -> Dragonfly {
-  claim result.id == id and result.origin == origin
+  claim result.id == id and result.origin == origin and not result.won_last_slate()
   claim result.is_scored_against(fossil)
 
   Dragonfly { id, origin, likeness: overall(judge(grow(origin), fossil)) }

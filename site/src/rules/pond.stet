@@ -83,6 +83,9 @@ fn genomes(dragonflies: [Dragonfly]) -> List<Genome> { dragonflies.map(one => on
 pub fn Pond.new(slate: Int) -> Pond {
   claim result.slate == slate and result.seasons.is_empty()
   claim every one in result.alive() { one.is_scored_against(grow(result.fossil)) }
+  claim every one in result.alive() { result.founders.has(one) and not one.won_last_slate() }
+  claim result.fossil == Stock(slate).fossil
+  claim genomes(result.founders) == Stock(slate).wild.map(origin => origin.genome)
 
   Stock { fossil, wild } = Stock(slate)
   wing = grow(fossil)
@@ -96,6 +99,9 @@ pub fn Pond.new(slate: Int) -> Pond {
 data Stock { fossil: Origin, wild: List<Origin> }
 
 fn Stock.new(slate: Int) -> Stock {
+  claim result.wild.size == 8
+  claim result.fossil.genome.is_drawn_from(result.wild.map(origin => origin.genome))
+
   var rng = random.new(slate)
   pool = List.filled_by(brood_size, _ => wild_genome(edit rng))
   youth = Youth { food: 1 + rng.below(3), warmth: rng.below(5) }
@@ -108,6 +114,10 @@ fn Stock.new(slate: Int) -> Stock {
 
 // The ids of those of the winner's sex that it could replace, with none of the fossil's genes lost.
 fn Stock.places_for(self, winner: Dragonfly) -> List<Size> {
+  require @wild.size == 8
+  claim every id in result { id < 8 }
+  claim every id in 0..8 { result.has(id) == @can_spare(id, winner) }
+
   var places = List<Size>()
   for id in winner.id % 2..brood_size by 2 {
     var pool = @wild.map(origin => origin.genome)
@@ -118,20 +128,79 @@ fn Stock.places_for(self, winner: Dragonfly) -> List<Size> {
   places
 }
 
+spec fn Stock.can_spare(self, id: Int, winner: Dragonfly) -> Bool {
+  pool = @wild.map(origin => origin.genome)
+  id % 2 == winner.id % 2
+    and @fossil.genome.is_drawn_from(pool[..id] + [winner.origin.genome] + pool[id + 1..])
+}
+
 // Who would come along, if this slate were left now.
 pub fn Pond.companion(self) -> Dragonfly? {
+  spec has_place = any id in 0..8 { Stock(@slate + 1).can_spare(id, @drawer.closest()) }
+  claim result == if @is_revived() and has_place { some(@drawer.closest()) } else { none }
+  claim if result is some(winner) {
+    winner.likeness >= 950 and every one in @alive() { one.likeness <= winner.likeness }
+  }
+
   winner = @drawer.closest()
   if @is_revived() and not Stock(@slate + 1).places_for(winner).is_empty() { winner } else { none }
 }
 
 // The next slate's starting pond, with any companion in it.
 pub fn Pond.next(self) -> Pond {
+  // Whoever comes along, the fossil is the slate's own, nobody is chosen and all scores are true.
+  spec fresh = Pond(@slate + 1)
+  claim result == Pond { ..fresh, founders: result.founders, drawer: result.drawer }
+  claim result.drawer.attempts.size == 1 and result.founders.has(result.drawer.closest())
+  claim every one in result.alive() { one.is_scored_against(grow(result.fossil)) }
+  claim if @companion() is none { result == fresh }
+
+  // The winner keeps its sex, its wing and the id that it's named for, and the other seven stay.
+  claim if @companion() is some(winner) {
+    any place in 0..8 {
+      newcomer = result.founders[place]
+      newcomer.origin == winner.origin
+        and newcomer.sex() == winner.sex()
+        and newcomer.former_id == some(winner.former_id else winner.id)
+        and every id in 0..8 { id == place or result.founders[id] == fresh.founders[id] }
+    }
+  }
+
+  // Of those that could have been given up, none is lower than the one that was, or as low and
+  // later.
+  claim if @companion() is some(winner) {
+    every gone in 0..8 {
+      every id in 0..8 {
+        if result.founders[gone].won_last_slate() and Stock(@slate + 1).can_spare(id, winner) {
+          (lost, other) = (fresh.founders[gone].likeness, fresh.founders[id].likeness)
+          lost < other or (lost == other and id <= gone)
+        }
+      }
+    }
+  }
+
   usual = Pond(@slate + 1)
   winner = @companion() else return usual
   places = Stock(@slate + 1).places_for(winner)
   place = places.min_by(id => (usual.founders[id].likeness, -id)) else panic("there's no place")
+  prove places.has(place) and Stock(@slate + 1).can_spare(place, winner)
+  prove every id in places {
+    (lost, other) = (usual.founders[place].likeness, usual.founders[id].likeness)
+    lost < other or (lost == other and id <= place)
+  }
+
+  prove every id in 0..8 {
+    (lost, other) = (usual.founders[place].likeness, usual.founders[id].likeness)
+    if places.has(id) { lost < other or (lost == other and id <= place) }
+  }
+
+  prove every id in 0..8 { places.has(id) == Stock(@slate + 1).can_spare(id, winner) }
+
   var founders = copy usual.founders
   founders[place] = winner.brought_along(place, grow(usual.fossil))
+  prove founders[place].origin == winner.origin and founders[place].sex() == winner.sex()
+  prove every id in 0..8 { id == place or founders[id] == usual.founders[id] }
+  prove every id in 0..8 { founders[id].won_last_slate() == (id == place) }
   Pond { ..usual, founders, drawer: Drawer(closest(founders)) }
 }
 
