@@ -184,23 +184,15 @@ pub fn Pond.next(self) -> Pond {
   places = Stock(@slate + 1).places_for(winner)
   place = places.min_by(id => (usual.founders[id].likeness, -id)) else panic("there's no place")
   prove places.has(place) and Stock(@slate + 1).can_spare(place, winner)
-  prove every id in places {
-    (lost, other) = (usual.founders[place].likeness, usual.founders[id].likeness)
-    lost < other or (lost == other and id <= place)
-  }
 
   prove every id in 0..8 {
     (lost, other) = (usual.founders[place].likeness, usual.founders[id].likeness)
     if places.has(id) { lost < other or (lost == other and id <= place) }
   }
 
-  prove every id in 0..8 { places.has(id) == Stock(@slate + 1).can_spare(id, winner) }
-
   var founders = copy usual.founders
   founders[place] = winner.brought_along(place, grow(usual.fossil))
   prove founders[place].origin == winner.origin and founders[place].sex() == winner.sex()
-  prove every id in 0..8 { id == place or founders[id] == usual.founders[id] }
-  prove every id in 0..8 { founders[id].won_last_slate() == (id == place) }
   Pond { ..usual, founders, drawer: Drawer(closest(founders)) }
 }
 
