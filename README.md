@@ -117,13 +117,23 @@ So is that genes are passed on in Mendel's proportions.
 
 ### The winner comes along to the next slate
 
-When a won slate is left, the closest in its drawer joins the next starting pond, with the same genes
-and wing and a new score. It's called "Old Violet" there, and is otherwise like the other seven.
-Leaving a slate that isn't won brings nobody. A slate's number alone decides its fossil.
+When a won slate is left, the closest in its drawer joins the next starting pond, with the same
+genes and wing and a new score. It's called "Old Violet" there, and is otherwise like the other
+seven. Leaving a slate that isn't won brings nobody. A slate's number alone decides its fossil.
 
 The winner takes the place of the lowest-scoring one of its own sex that the pond can spare, and the
-later card on a tie. One can't be spared if a gene of the fossil would go with it. If none of the four
-can be, the winner stays behind and the question doesn't name it.
+later card on a tie. One can't be spared if a gene of the fossil would go with it. If none of the
+four can be, the winner stays behind and the question doesn't name it. The lowest female has to stay
+on slate 88, for one. In a one-off search of 180 million slates, a winner with the fossil's genes
+always had a place.
+
+It's **proved** that who comes along and whose place it takes follow those rules, that it keeps its
+sex and all that its wing is grown from, and that the fossil and the other seven are as they'd have
+been. So is that the drawer starts with just the best wing of the new pond.
+
+That the page splits by those rules and draws the same cells is **only tested**. So are the winner's
+name and notes, that the whole name fits its card at four widths from 320 to 1,280 pixels, and that
+the question names the one who'll come, even if another tab breeds a better while it's open.
 
 ### Nobody is lost to one click
 
@@ -208,6 +218,7 @@ just by the height of its lines.
   for a winner's place.
 - A winner that has 95% against the new fossil too has won that slate, and can come along again. It's
   still "Old Violet".
+- In the drawer, a winner's ticket says "wild", as anyone's from the starting pond does.
 - A new slate opens on the Pond tray, in every tab.
 - The key shows a wing's colour only in the views that draw it in that colour.
 - On a wide screen, "Forecast" opens it between the light table and the notes, until it's pressed
@@ -225,7 +236,8 @@ just by the height of its lines.
 - An edited save can have any slate number, lower figures in its logbook or, with a forged checksum,
   any score. Cheating doesn't matter in a game for one.
 - A browser that's killed may lose its last minute of play.
-- An earlier version of the page doesn't know who's leaving, and loses them if it saves the game.
+- An earlier version of the page doesn't know who's leaving, and loses them if it saves the game. It
+  keeps a winner, but under the name of the one whose place it took.
 
 ## The code
 
