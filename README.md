@@ -122,10 +122,10 @@ genes and wing and a new score. It's called "Old Violet" there, and is otherwise
 seven. Leaving a slate that isn't won brings nobody. A slate's number alone decides its fossil.
 
 The winner takes the place of the lowest-scoring one of its own sex that the pond can spare, and the
-later card on a tie. One can't be spared if a gene of the fossil would go with it. If none of the
-four can be, the winner stays behind and the question doesn't name it. The lowest female has to stay
-on slate 88, for one. In a one-off search of 180 million slates, a winner with the fossil's genes
-always had a place.
+later card on a tie. One can't be spared if a gene of the fossil would go with it, as can happen to
+Willow on slate 88. If none of the four can be, the winner stays behind and the question doesn't
+name it. In a one-off search of 180 million slates, a winner with its own fossil's genes always had
+a place.
 
 It's **proved** that who comes along and whose place it takes follow those rules, that it keeps its
 sex and all that its wing is grown from, and that the fossil and the other seven are as they'd have
