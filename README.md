@@ -22,15 +22,20 @@ tried only in Chromium.
 
 ## The rules that it keeps
 
-The proofs are about calls that return, so none says that growing a wing succeeds. They stop at the
-rules: **all that the page draws is only tested**, by reading its figures and paths back.
+The proofs cover the game's rules, and not the page around them. So for every rule below, these are
+**only tested**:
+
+- all that the page draws, by reading its figures and paths back
+- that each button and slider does what its label says
+- that a saved game comes back as it was, after a reload or in another tab
+- that a wing can be grown at all. The proofs only say what's true if it is.
 
 ### Veins divide a wing into closed cells, with no gaps or overlaps
 
 This is **checked on every wing**, and the check is **proved** to be enough. Cells are grown in
 floating point, rounded to whole micrometres, and put through an exact check. In any mesh that passes,
 each cell is closed and has an inside, each point of the micrometre grid within the outline is in
-exactly one cell, and no point outside it is in any. "Within" means a winding number that isn't zero.
+exactly one cell, and no point outside it is in any.
 
 A mesh that fails is thrown away and grown again, as about one in fifteen is. After 40 failures in a
 row, the code panics and no wing is drawn. That growing succeeds is **only tested**, on random and
@@ -71,12 +76,12 @@ tested**, on screens from 320 to 1,920 pixels wide, and the look of the borders 
 It's **proved** that everyone in a starting pond or a brood is scored against that pond's fossil, that
 no move changes a score, and that the game is won just when someone in the pond has 95.0% or more.
 
-A saved game's scores are **checked as it's loaded**. A save has a checksum. If that's missing or
-wrong, every wing is grown and judged again, and the save is refused if any score differs. It's
-**proved** that the reader accepts no save without one of those two checks, and **tested** that the
-page uses that reader. A save whose checksum is right is trusted, which keeps a visit quick, so
-someone who forges the checksum can still cheat. The logbook's figures can't be judged again, since
-most of those wings have flown. They're only checked not to beat the drawer's best.
+A saved game is **checked as it's loaded**. If its checksum is right, its scores are trusted, which
+keeps a visit quick. Otherwise every wing is grown and judged again, and the save is refused if any
+score differs. It's **proved** that a save with a wrong score can only get in by passing the checksum.
+That the checksum notices damage, and that the page makes these checks, is **only tested**. The
+logbook's figures can't be judged again, since most of those wings have flown. They're only checked
+not to beat the drawer's best.
 
 When a save is refused, the page says so, and allows no move until you choose to start again at slate
 1. The save is then set aside in the browser's storage as `pond.unread`, and later ones as
@@ -111,9 +116,10 @@ It's also **proved** that, until you move to the next slate:
 - choosing a parent changes only that parent, and pinning only that pin, apart from the cards in the
   Pond tray. Setting the water changes only the water.
 
-It's **proved** that the page only splits the next slate after you've agreed to it, though Stet's
-proofs about pages are experimental. That nothing else sends you back to slate 1 is **only tested**.
-So is that genes are passed on in Mendel's proportions.
+It's **proved** that the page only splits the next slate after you've answered a question, though
+Stet's proofs about pages are experimental. That "Split it" is the answer that does so, and that
+nothing else sends you back to slate 1, are **only tested**. So is that genes are passed on in
+Mendel's proportions.
 
 ### The winner comes along to the next slate
 
@@ -127,13 +133,17 @@ Willow on slate 88. If none of the four can be, the winner stays behind and the 
 name it. In a one-off search of 180 million slates, a winner with its own fossil's genes always had
 a place.
 
-It's **proved** that who comes along and whose place it takes follow those rules, that it keeps its
-sex and all that its wing is grown from, and that the fossil and the other seven are as they'd have
-been. So is that the drawer starts with just the best wing of the new pond.
+It's **proved** that:
 
-That the page splits by those rules and draws the same cells is **only tested**. So are the winner's
-name and notes, that the whole name fits its card at four widths from 320 to 1,280 pixels, and that
-the question names the one who'll come, even if another tab breeds a better while it's open.
+- those rules decide who comes along, and whose place it takes
+- the winner keeps its sex, and all that its wing is grown from
+- the fossil and the other seven are as they'd have been
+- the drawer starts with just the best wing of the new pond.
+
+The winner's name and notes are **only tested**, as is that the whole name fits its card at four
+widths from 320 to 1,280 pixels. So is that the question names the one who'll come, even if another
+tab breeds a better while it's open. If another tab splits the slate first, "Split it" does nothing,
+whoever the question names (see REVIEWS.md).
 
 ### Nobody is lost to one click
 
@@ -145,13 +155,12 @@ It's **proved** that, until you move to the next slate:
 
 - nobody leaves the pond except when a brood is raised
 - the starting pond, the pinned, the parents and the drawer then stay, and everyone else goes
-- the rules list everyone in the pond in some tray, and nobody twice in one
-- the rules call someone leaving just when it's from an earlier brood, and isn't pinned, a parent or
-  in the drawer.
+- everyone in the pond belongs to some tray, and nobody is in one twice
+- someone is leaving just when it's from an earlier brood, and isn't pinned, a parent or in the
+  drawer.
 
-That the page draws those cards and marks, after a reload and in another tab too, is **only tested**.
-So are which tray has each card, and their order: a new card goes just before the starting pond's,
-and the rest keep their order.
+Which tray has each card is **only tested**, and so is their order: a new card goes just before the
+starting pond's, and the rest keep their order.
 
 ### The game can be won
 
@@ -179,7 +188,8 @@ It's **proved** that:
   least one in eight, rounded down to a tenth of a percent.
 
 That those four ways are equally likely, and that each gene is passed on by itself, is **only
-tested**, by breeding. So is that the page follows each change of parent or water, in every tab.
+tested**, by breeding. So are the odds for grain, the one trait that has no gene, and that the page
+follows each change of parent or water, in every tab.
 
 ### A trait is out of reach just when no descendant could match it
 
@@ -193,8 +203,8 @@ Where no young could match a trait, the forecast gives the first reason that's t
 
 It's **proved** that the reason, the setting and the carriers follow those rules, that someone is
 always named, and that a setting leaves the other slider alone. So is that no descendant of just
-those two, in any generation or water, matches a trait that's out of reach, and that some grandchild
-could match any other trait.
+those two, in any generation or water, matches a trait that's out of reach. For each trait that's in
+reach, it's **proved** that some grandchild could match it in the right water.
 
 Once a parent is chosen, each card of the other sex says how many traits are in reach with that
 parent. That count is **only tested**, as are the "leaving" mark and what a click on a name or a
