@@ -1,5 +1,59 @@
 # Reviews
 
+## 2027-01-09, at 90d6ea2
+
+This review looked where the one below didn't: at touch, the keyboard, slow devices and how the wings
+are painted. One bug was found, which loses a brood. The code hasn't changed, so that review's bug is
+still open.
+
+### Bug: on a slow phone, a double tap on "Raise a brood" raises two, and the first is lost
+
+- **Input.** Load `site/src/golden/first_release.json`, which is at "Season 4", on a touch screen of
+  390 by 800. Slow Chromium's CPU four times, so that a brood takes 1.5 to 2 seconds to appear. Tap
+  "Fern", then tap "Raise a brood" twice, 0.2 to 0.7 seconds apart. The page hasn't yet answered the
+  first tap when the second is made.
+- **What it did.** In 10 tries of 15, it raised two broods and went to "Season 6". Season 4's young
+  flew off before any could be examined, pinned or chosen. Only a record stayed, in the drawer, and
+  once all eight were lost.
+- **The right answer.** One brood, and "Season 5". The project's own test says that "a double click
+  raises just one brood", and game.stet ignores a second press for 0.9 seconds because it "would
+  send it off unseen".
+- **When it happens.** It also happened once in six tries with no slowing, on cores that were busy
+  with other work. It didn't in 15 tries at up to three times slower, nor in 10 with a mouse at four
+  times slower.
+
+### For the owner to decide
+
+Each of these was seen.
+
+- **Scrolling on a phone can change the water.** At 390 by 800, a swipe up the page that began on the
+  right end of the Food slider scrolled the page, and also changed "fair" to "teeming". Warmth does
+  the same. The change is saved, so the next brood is reared in that water unless the player notices.
+- **A new slate opens still magnified.** Press "Zoom in" three times and split the next slate. The
+  light table shows some thirty cells of the new fossil, and not its wing, until "Show all" is pressed.
+- **In a dark high-contrast theme, the living wing's mesh can hardly be seen.** With forced colours,
+  the light table and the cards turn black, and the veins stay brown. The mesh that shows in the
+  Overlay is the fossil's, both marks in the key are white, and the examined card's pin is white on
+  cream.
+
+### What was tried
+
+All of it was on the built page, in Chromium. The touch screen was emulated.
+
+- Played one game for 120 real seasons. A brood took about 0.4 seconds throughout, and memory didn't
+  grow. Every line of the logbook agreed with the save, on a laptop and a phone, and it sorted rightly.
+- Looked for cells hidden under the veins in 1,020 wings from slates 1 to 60, with broods reared in
+  the extremes of water. None was. All five views drew on each slate without an error.
+- Played in builds of 7473dee, ee70a05 and 8721a3b, and loaded nine of their saves. Every card kept
+  its name, score and cells.
+- Chose parents, bred and split by keyboard alone. Holding Enter raised one brood, and five Escapes
+  didn't get past a refused save.
+- Tapped cards, parents' names and carriers' names on phones and tablets. Nothing jumped out of view.
+- Froze a tab while another split the slate, started again from a refused save with storage full,
+  and reloaded or opened the logbook while a winning brood was emerging. No game was lost.
+
+No real phone, screen reader or other browser was tried.
+
 ## 2027-01-09, at 5f238f1
 
 One small bug was found. It loses nothing, and no wrong score, count or odds turned up.
