@@ -145,6 +145,16 @@ class Tab:
         for phase, points in [("touchStart", [point]), ("touchEnd", [])]:
             self.send("Input.dispatchTouchEvent", type=phase, touchPoints=points, timestamp=when)
 
+    def click(self, point, when):
+        button = {"button": "left", "clickCount": 1, **point}
+        for phase in ["mousePressed", "mouseReleased"]:
+            self.send("Input.dispatchMouseEvent", type=phase, timestamp=when, **button)
+
+    def press_enter(self, when):
+        key = {"key": "Enter", "windowsVirtualKeyCode": 13, "text": "\r"}
+        for phase in ["keyDown", "keyUp"]:
+            self.send("Input.dispatchKeyEvent", type=phase, timestamp=when, **key)
+
 
 def matches(selector):
     return f"[...document.querySelectorAll({json.dumps(selector)})]"

@@ -56,6 +56,17 @@ test "a double click raises just one brood" {
   expect tab.texts(css(".nursery h2")) == ["Season 2"]
 }
 
+test "a press while a brood fades in does nothing, then or later, and one after that raises the next" {
+  set_time_limit(120s)
+  (gap, broods) = each((200ms, 1), (880ms, 1), (920ms, 2))
+  tab = open_paired()
+  tab.click("Raise a brood")
+  wait(gap)
+  tab.click("Raise a brood")
+  wait(5s)
+  expect saved_pond(tab).seasons.size == broods
+}
+
 test "a parent's name examines it, and opens the Pond tray if it's from the starting pond" {
   tab = open_paired()
   raise(tab)
