@@ -105,19 +105,32 @@ pub fn adjust_water(setting: Setting) {
   change((edit it) => it.set_water(it.water.adjusted(setting)))
 }
 
-// This is as long as a brood takes to fade in. A second press in that time would send it off
-// unseen.
+// This is as long as a brood takes to fade in.
 const emerging_time = 900ms
 
-pub action breed() {
-  skip if running
+// The browser starts a fade once it has painted the cards, which can be two frames after it's asked.
+const frames_before_fade = 3
 
+// When the latest brood has finished appearing, by the frames' clock. It's none until it's drawn.
+var emerged_at: F64? = 0.0
+
+// An earlier press would send that brood off unseen. A slow device can hear of a press long after it
+// was made, so this goes by the press's own time.
+pub action breed(pressed_at: F64) {
+  overlap if running
+
+  earliest = @emerged_at else return
+  if pressed_at < earliest { return }
   seed = Random.below(1_000_000_000)
   was_revived = @current.is_revived()
   change((edit it) => it.breed(seed))
   if @current.brood.is_empty() { return }
   open_tray(:brood)
   examine(closest(@current.brood).id)
+  @emerged_at = none
+  for _ in 1..frames_before_fade { _ = await Window.next_frame() }
+  fade_start = await Window.next_frame()
+  @emerged_at = fade_start + F64(emerging_time.ms())
   await sleep(emerging_time)
   if @current.is_revived() and not was_revived { @celebrated = @current.drawer.closest() }
 }

@@ -13,7 +13,11 @@ pub view Nursery() {
     <Water water={game.current.water}/>
     <TwinChance/>
     <div class="actions">
-      <button class="primary" disabled={game.pairing is none} on.click={game.breed()}>
+      <button
+        class="primary"
+        disabled={game.pairing is none}
+        on.click={game.breed(event.time_stamp)}
+      >
         "Raise a brood"
       </button>
       <ForecastButton/>
