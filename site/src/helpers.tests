@@ -22,6 +22,17 @@ pub fn open_first_release() -> BrowserTab {
   tab
 }
 
+// The same game on a touch screen of 390 by 800, with Fern on the light table.
+pub fn open_on_phone() -> BrowserTab {
+  tab = open_blank_tab()
+  tab.add_touch_screen()
+  tab.resize(390, 800)
+  tab.store(:local, "pond", first_release.utf8_lossy())
+  tab.visit("/")
+  tab.tap(css(".pair .link", text: "Fern"))
+  tab
+}
+
 pub fn saved_pond(tab: BrowserTab) -> Pond {
   text = tab.stored(:local, "pond") else panic("nothing is saved")
   json.try_decode<Pond>(text) else panic("the save can't be read")

@@ -1,5 +1,5 @@
 import test_tabs { BrowserTab, css, open_tab, wait }
-import ../helpers { open_paired, open_pond, raise, saved_pond }
+import ../helpers { open_on_phone, open_paired, open_pond, raise, saved_pond }
 
 with test_tabs
 
@@ -85,4 +85,50 @@ test "two tabs breed in one pond, which outlasts a reload" {
   one.reload()
   expect one.texts(css(".tray .score")) == scores
   expect one.texts(css(".nursery h2")) == ["Season 3"]
+}
+
+// Puts a finger on a slider, this far along it, and gives that point.
+fn touch(tab: BrowserTab, slider: Str, percent: Int) -> (F64, F64) {
+  box = tab.bounding_box(slider)
+  (x, y) = (box.width * F64(percent) / 100.0, box.height / 2.0)
+  tab.finger_down(slider, x, y)
+  (x, y)
+}
+
+// Returns whether that scrolled the page.
+fn swipe(tab: BrowserTab, slider: Str, percent: Int, offset: (F64, F64)) -> Bool {
+  (x, y) = touch(tab, slider, percent)
+  top = tab.bounding_box(css("main")).y
+  tab.finger_move(slider, x + offset.0, y + offset.1)
+  tab.finger_up()
+  tab.bounding_box(css("main")).y != top
+}
+
+// What the labels say, and then where the thumbs are.
+fn shown_water(tab: BrowserTab) -> Text {
+  "{tab.texts(css(".water b")).join(", ")} ({tab.value("Food")}, {tab.value("Warmth")})"
+}
+
+test "a swipe up the page that begins on a slider leaves the water as it was" {
+  set_time_limit(120s)
+  (slider, percent) = each(("Food", 97), ("Warmth", 3))
+  (tab, other) = (open_on_phone(), open_tab("/"))
+  expect swipe(tab, slider, percent, (0.0, -200.0))
+  expect shown_water(tab) == "fair, 20 °C (2, 2)"
+  tab.reload()
+  for shown in [tab, other] { expect shown_water(shown) == "fair, 20 °C (2, 2)" }
+}
+
+test "a tap and a sideways drag set the water, and a swipe after them doesn't" {
+  set_time_limit(120s)
+  tab = open_on_phone()
+  _ = touch(tab, "Food", 97)
+  tab.finger_up()
+  expect shown_water(tab) == "teeming, 20 °C (4, 2)"
+  expect not swipe(tab, "Warmth", 50, (-75.0, 0.0))
+  expect shown_water(tab) == "teeming, 14 °C (4, 0)"
+  expect swipe(tab, "Food", 3, (0.0, -200.0))
+  expect shown_water(tab) == "teeming, 14 °C (4, 0)"
+  raise(tab)
+  expect tab.texts(css(".history"))[0].ends_with("Grew up at 14 °C on teeming food.")
 }
