@@ -141,9 +141,13 @@ class Tab:
         return {"x": box["x"] + box["width"] / 2, "y": box["y"] + box["height"] / 2}
 
     # A press carries the time when it was made, as it does from a real device.
+    def touch(self, phase, points, when):
+        event = {"type": f"touch{phase}", "touchPoints": points, "timestamp": when}
+        self.send("Input.dispatchTouchEvent", **event)
+
     def tap(self, point, when):
-        for phase, points in [("touchStart", [point]), ("touchEnd", [])]:
-            self.send("Input.dispatchTouchEvent", type=phase, touchPoints=points, timestamp=when)
+        self.touch("Start", [point], when)
+        self.touch("End", [], when)
 
     def click(self, point, when):
         button = {"button": "left", "clickCount": 1, **point}

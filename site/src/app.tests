@@ -1,6 +1,6 @@
 import json
 import test_tabs { css, open_blank_tab, open_tab, wait }
-import ./helpers { open_first_release, open_paired, open_pond, raise, saved_pond }
+import ./helpers { open_first_release, open_on_phone, open_paired, open_pond, raise, saved_pond }
 import ./rules/pond { Pond }
 import ./rules/save
 
@@ -56,6 +56,39 @@ test "a game that the first release saved can be played on" {
 test "no run of clicks breaks the page" {
   set_time_limit(120s)
   open_paired().run_random_steps(120)
+}
+
+test "whichever control a scroll begins on, the game isn't changed, even for a moment" {
+  set_time_limit(240s)
+  tab = open_on_phone()
+
+  // The forecast then offers to change the water back.
+  tab.type("Warmth", "1")
+  (saved, screen) = (tab.stored(:local, "pond"), tab.screen())
+  for control in [
+    "Food",
+    "Warmth",
+    "Raise a brood",
+    "Examine Ivy",
+    "Keep Ivy",
+    "Ivy as mother",
+    css(".pair .link", text: "Rowan"),
+    css(".reason .link", text: "20 °C"),
+  ] {
+    for (right, down) in [(0.0, -100.0), (0.0, 100.0), (-30.0, -35.0), (30.0, 100.0)] {
+      box = tab.bounding_box(control)
+      tab.scroll_by(css(".fossil-key"), 0.0, box.y - 450.0)
+      (x, y) = (0.8 * box.width, 0.5 * box.height)
+      tab.finger_down(control, x, y)
+      top = tab.bounding_box(css("main")).y
+      expect tab.stored(:local, "pond") == saved
+      tab.finger_move(control, x + right, y + down)
+      expect tab.stored(:local, "pond") == saved
+      tab.finger_up()
+      expect tab.bounding_box(css("main")).y != top
+      expect tab.stored(:local, "pond") == saved and tab.screen() == screen
+    }
+  }
 }
 
 test "on any screen, each of the header's dialogs opens with its heading in sight" {

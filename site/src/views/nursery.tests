@@ -132,3 +132,37 @@ test "a tap and a sideways drag set the water, and a swipe after them doesn't" {
   raise(tab)
   expect tab.texts(css(".history"))[0].ends_with("Grew up at 14 °C on teeming food.")
 }
+
+test "the label and the forecast follow a finger as it drags, and it's saved when that lifts" {
+  set_time_limit(120s)
+  tab = open_on_phone()
+  tab.type("Warmth", "0")
+  expected = tab.screen()
+  tab.type("Warmth", "2")
+  expect tab.screen() != expected
+  (x, y) = touch(tab, "Warmth", 50)
+  tab.finger_move("Warmth", x - 75.0, y)
+  expect tab.screen() == expected
+  tab.finger_up()
+  expect tab.screen() == expected and saved_pond(tab).water.celsius() == 14
+}
+
+test "after a swipe or an interrupted touch, the keys, the mouse and a tap all still set a slider" {
+  set_time_limit(120s)
+  tab = open_on_phone()
+  if each(true, false) {
+    expect swipe(tab, "Food", 97, (0.0, -100.0))
+  } else {
+    _ = touch(tab, "Food", 97)
+    tab.cancel_touch()
+  }
+
+  tab.press_in("Food", "right")
+  expect saved_pond(tab).water.food == 3
+  tab.point_at("Food", 3.0, tab.bounding_box("Food").height / 2.0)
+  tab.pointer_down()
+  expect saved_pond(tab).water.food == 0
+  tab.pointer_up()
+  tab.tap("Food")
+  expect saved_pond(tab).water.food == 2 and shown_water(tab) == "fair, 20 °C (2, 2)"
+}
