@@ -105,17 +105,29 @@ pub fn adjust_water(setting: Setting) {
   change((edit it) => it.set_water(it.water.adjusted(setting)))
 }
 
+// A setting that's shown, but isn't yet part of the game.
+var trial: Setting? = none
+
+pub live shown_water = if @trial is some(setting) {
+  @current.water.adjusted(setting)
+} else {
+  @current.water
+}
+
+pub fn try_water(setting: Setting?) { @trial = setting }
+
 // This is as long as a brood takes to fade in.
 const emerging_time = 900ms
 
-// The browser starts a fade once it has painted the cards, which can be two frames after it's asked.
+// The browser starts a fade once it has painted the cards, which can be two frames after it's
+// asked.
 const frames_before_fade = 3
 
 // When the latest brood has finished appearing, by the frames' clock. It's none until it's drawn.
 var emerged_at: F64? = 0.0
 
-// An earlier press would send that brood off unseen. A slow device can hear of a press long after it
-// was made, so this goes by the press's own time.
+// An earlier press would send that brood off unseen. A slow device can hear of a press long after
+// it was made, so this goes by the press's own time.
 pub action breed(pressed_at: F64) {
   overlap if running
 

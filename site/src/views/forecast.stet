@@ -13,7 +13,7 @@ import ./trait_notes { Beads, TraitName }
 pub view TwinChance() {
   <div class="twin" role="status">
     if game.pairing is some(pairing) {
-      if pairing.twin_rarity(game.current.water) is some(rarity) {
+      if pairing.twin_rarity(game.shown_water) is some(rarity) {
         <p>
           "A twin: " <b>"1 in {rarity.with_commas()}"</b> ". "
           "At least one in the brood: " <b>{brood_chance(rarity)}</b>
@@ -97,7 +97,7 @@ view OddsTable(pairing: Pairing) {
 
   <data_table.Table table={@table} label="Odds for each trait" cards={false}>
     view cell(line, field) {
-      odds = pairing.odds(line.of, game.current.water)
+      odds = pairing.odds(line.of, game.shown_water)
       match field {
         "name" => <TraitName of={line.of}/>
         "mother" => <Copies of={line.of} genome={pairing.mother}/>
@@ -128,7 +128,7 @@ view Tally(count: Int, shape: Literal) {
 }
 
 view Reason(of: Trait, pairing: Pairing) {
-  why = obstacle(of, pairing, game.current.water) else return
+  why = obstacle(of, pairing, game.shown_water) else return
 
   <p class="reason">
     match why {
@@ -146,7 +146,7 @@ view Reason(of: Trait, pairing: Pairing) {
 }
 
 fn setting_name(setting: Setting) -> Text {
-  water = game.current.water.adjusted(setting)
+  water = game.shown_water.adjusted(setting)
   match setting {
     :food(_) => "{water.food_name()} food"
     :warmth(_) => "{water.celsius()} °C"
