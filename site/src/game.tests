@@ -178,3 +178,28 @@ test "if two tabs both split a won slate, the winner comes once and stays" {
 
   expect saved_pond(one) == won.next() and other.is_visible("Examine Old Violet")
 }
+
+const unsaved = "Your changes couldn't be saved on this device."
+
+fn notices(tab: BrowserTab) -> Int { tab.screen().split_text(unsaved).list().size - 1 }
+
+test "each brood that can't be saved is announced, by one notice, until a save works" {
+  set_time_limit(120s)
+  tab = open_first_release()
+  tab.set_storage_full(true)
+  raise(tab)
+  expect notices(tab) == 1
+  tab.click("Dismiss")
+  wait(1s)
+  expect notices(tab) == 0
+  for _ in 0..2 {
+    raise(tab)
+    expect notices(tab) == 1
+  }
+
+  tab.set_storage_full(false)
+  raise(tab)
+  expect notices(tab) == 0
+  tab.reload()
+  expect tab.texts(css(".nursery h2")) == ["Season 8"]
+}
