@@ -203,3 +203,59 @@ test "each brood that can't be saved is announced, by one notice, until a save w
   tab.reload()
   expect tab.texts(css(".nursery h2")) == ["Season 8"]
 }
+
+type Move = breed | pin | choose | feed | split
+
+// Each turn changes the game.
+fn make(tab: BrowserTab, move: Move, turn: Int) {
+  match move {
+    :breed => tab.click("Raise a brood")
+    :pin => tab.click("Keep Ivy")
+    :choose => tab.click("Ivy as mother")
+    :feed => tab.type("Food", "{turn % 2}")
+    :split => split(tab)
+  }
+
+  wait(1s)
+}
+
+test "after any move, there's one notice if it wasn't stored, and none if it was" {
+  set_time_limit(240s)
+  move = Move.all[each(0..Move.all.size)]
+  tab = open_first_release()
+  for turn, (is_full, is_dismissed) in [
+    (true, false),
+    (true, true),
+    (true, false),
+    (false, false),
+    (true, true),
+    (false, false),
+  ] {
+    tab.set_storage_full(is_full)
+    before = tab.stored(:local, "pond")
+    make(tab, move, turn)
+    wait(1m)
+    expect (tab.stored(:local, "pond") == before) == is_full
+    expect notices(tab) == if is_full { 1 } else { 0 }
+    if is_dismissed { tab.click("Dismiss") }
+  }
+}
+
+test "the notice leaves the controls in view, and can be dismissed over a dialog" {
+  set_time_limit(120s)
+  tab = open_first_release()
+  tab.set_storage_full(true)
+  raise(tab)
+  for (width, height) in [(1280, 800), (1366, 650)] {
+    tab.resize(width, height)
+    notice = tab.bounding_box(css("[popover]", showing: unsaved))
+    for control in ["Food", "Warmth", "Raise a brood", "Forecast"] {
+      expect not notice.overlaps(tab.bounding_box(control))
+    }
+  }
+
+  tab.click("Logbook")
+  tab.click("Dismiss")
+  wait(1s)
+  expect notices(tab) == 0
+}
