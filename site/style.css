@@ -30,3 +30,7 @@ h1, h2, h3 { font-family: var(--font-heading); font-weight: 400; letter-spacing:
 @media (max-width: 58rem) and (min-height: 40rem) {
   html { scroll-padding-top: min(39vw + 6rem, 22rem); }
 }
+
+/* The notice of a failed save stays up, so it keeps off the nursery. It has its own Dismiss. */
+.toasts:has([data-kind="error"]) { --toasts-inset: auto auto 1rem 1rem; }
+.toast[data-kind="error"] .toast-dismiss { display: none; }

@@ -16,20 +16,35 @@ const first_slate = 1
 fn starting_pond() -> Pond { Pond(first_slate) }
 
 // The slot has no default pond, since growing one would slow every visit.
-live saved = storage.slot<Pond?>("pond", none, from_text: save.read, to_text: save.write)
+live saved =
+  storage.slot<Pond?>("pond", none, from_text: save.read, to_text: save.write, shows_notice: false)
+
 pub live current = @saved.value else starting_pond()
 
 // If storage is full, the old text is still there after the player has started again.
 pub live is_save_refused = @saved.is_unreadable and @saved.value is none
 
+var saves_tried = 0
+
 fn change<R: Owned>(make_change: pure fn(edit Pond) -> R) -> R {
   unsaved = copy @current
+  @saves_tried += 1
   @saved.change((edit slot) => {
     var newest = slot else unsaved
     answer = make_change(edit newest)
     slot = newest
     answer
   })
+}
+
+// The slot's own notice wouldn't come back once it was dismissed. A toast that has a button goes
+// when its task stops, so there's never a second.
+task warn_unsaved {
+  run while @saved.has_failed
+  restart on @saves_tried
+
+  text = "Your changes couldn't be saved on this device."
+  _ = await toasts.show_with_button(text, "Dismiss", kind: :error, duration: 0s)
 }
 
 // Saves the starting pond in place of a refused game. If another tab has started again already, its

@@ -206,13 +206,14 @@ test "each brood that can't be saved is announced, by one notice, until a save w
 
 type Move = breed | pin | choose | feed | split
 
-// Each turn changes the game.
+// No turn puts the game back as it was stored, which would leave nothing to save.
 fn make(tab: BrowserTab, move: Move, turn: Int) {
+  name = ["Sorrel", "Ivy", "Bryony", "Pearl", "Beck", "Otter"][turn]
   match move {
     :breed => tab.click("Raise a brood")
-    :pin => tab.click("Keep Ivy")
-    :choose => tab.click("Ivy as mother")
-    :feed => tab.type("Food", "{turn % 2}")
+    :pin => tab.click("Keep {name}")
+    :choose => tab.click("{name} as {if turn < 4 { "mother" } else { "father" }}")
+    :feed => tab.type("Food", "{[0, 1, 3, 4, 0, 1][turn]}")
     :split => split(tab)
   }
 
