@@ -103,3 +103,15 @@ svg {
   .slide:has(.old) { --button-height: 2.25rem; }
   .name.old { font-size: 0.75rem; }
 }
+
+/* A wing keeps its inks in a forced theme, so it keeps its backing. The buttons take the theme's. */
+@media (forced-colors: active) {
+  svg { border-radius: inherit; background: var(--paper); }
+  .slide.on-table { outline: 3px solid Highlight; outline-offset: -1px; }
+  .pin { background: ButtonFace; }
+  .pin[aria-pressed="true"], .parent[aria-pressed="true"] {
+    border-color: Highlight;
+    background: Highlight;
+    color: HighlightText;
+  }
+}

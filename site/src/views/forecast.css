@@ -77,3 +77,8 @@ h2 { margin: 0; color: var(--paper); font-size: 1.1rem; }
 @media (max-width: 58rem) {
   .opener, .forecast:not(:has(header)) { display: none; }
 }
+
+@media (forced-colors: active) {
+  .tally i { background: CanvasText; }
+  .forecast :global(.beads) { background: var(--bench); }
+}

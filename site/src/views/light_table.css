@@ -61,3 +61,16 @@ svg { display: block; width: 100%; }
   .rail .segmented { width: 100%; }
   .segmented button { flex: 1; padding-inline: 0; }
 }
+
+/* A forced theme doesn't change a drawing's inks, so the glass stays lit under them. What's on the
+   glass follows the theme. The two meshes are stronger, and the key has their very inks. */
+@media (forced-colors: active) {
+  .light-table { --fossil-ink: #1565d8; --living-ink: #b8430a; }
+  .glass { forced-color-adjust: none; box-shadow: none; }
+  .glass > :global(*) { forced-color-adjust: auto; }
+  .tracing { --ink: var(--fossil-ink); --fine-ink: var(--fossil-ink); --membrane: none; --fine: 70px; }
+  .lens-overlay { --sheen: 0; }
+  .swatch { forced-color-adjust: none; box-shadow: 0 0 0 3px var(--paper); }
+  .fossil-key .swatch { color: var(--fossil-ink); }
+  .living-key .swatch { color: var(--living-ink); }
+}

@@ -7,3 +7,8 @@ path { stroke-linejoin: round; stroke-linecap: round; }
   .cell { animation: grow 200ms backwards; }
 }
 @keyframes grow { from { fill-opacity: 0; stroke-opacity: 0; } }
+
+@media (forced-colors: active) {
+  .cell:not(.stigma) { stroke: var(--living-ink); stroke-width: 70px; }
+  .veins { stroke: var(--living-ink); stroke-width: 170px; }
+}

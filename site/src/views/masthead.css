@@ -24,3 +24,7 @@ progress { width: clamp(4rem, 10vw, 9rem); }
   .masthead { justify-content: center; margin-bottom: 0.3rem; }
   .tools { margin: 0; }
 }
+
+@media (forced-colors: active) {
+  progress { forced-color-adjust: none; }
+}

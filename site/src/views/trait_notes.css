@@ -35,3 +35,10 @@ small { color: var(--muted-foreground); font-size: 0.72rem; text-align: center; 
 .dots i { border-radius: 50%; background: currentColor; }
 .dots .off-1 { color: #94793f; }
 .dots .off-2 { color: #39444a; }
+
+/* With only the theme's one ink, a dot is full, half full or empty. */
+@media (forced-colors: active) {
+  .dots i[class] { forced-color-adjust: none; border: 1px solid; color: CanvasText; }
+  .dots .off-1 { background: linear-gradient(transparent 50%, CanvasText 0); }
+  .dots .off-2 { background: none; }
+}
