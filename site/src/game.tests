@@ -260,3 +260,22 @@ test "the notice leaves the controls in view, and can be dismissed over a dialog
   wait(1s)
   expect notices(tab) == 0
 }
+
+test "a question closes when another tab splits the slate, and the next names the new winner" {
+  set_time_limit(120s)
+  (tab, other) = (open_tab("/"), open_tab("/"))
+  tab.click("Next slate")
+  split(other)
+  wait(1s)
+  expect tab.count(css("dialog")) == 0
+  expect tab.is_visible("Slate 2") and tab.is_visible("Closest 53.0%, goal 95%")
+  other.store(:local, "pond", save.write(won_by(marigold_2, Pond(2))))
+  wait(1s)
+  expect tab.count(css("dialog")) == 0
+  tab.click("Next slate")
+  expect question(tab) == "{usual_question} Marigold 2 will come with you."
+  tab.click("Split it")
+  expect tab.is_visible("Slate 3")
+  expect tab.texts(css(".tray .name")).join(" ")
+    == "Iris ♀ Reed ♂ Old Marigold 2 ♀ Alder ♂ Cress ♀ Flint ♂ Tansy ♀ Moss ♂"
+}
