@@ -279,3 +279,26 @@ test "a question closes when another tab splits the slate, and the next names th
   expect tab.texts(css(".tray .name")).join(" ")
     == "Iris ♀ Reed ♂ Old Marigold 2 ♀ Alder ♂ Cress ♀ Flint ♂ Tansy ♀ Moss ♂"
 }
+
+test "wherever another tab takes the game, a question stays open just while its slate does" {
+  set_time_limit(240s)
+  (first, second, third) = (won_by(violet, Pond(1)), Pond(2), Pond(3))
+  games = [first, second, won_by(pike, second), third, first.next()]
+  (start, next) = (games[each(0, 1, 2)], games[each(0..games.size)])
+  tab = open_tab("/")
+  tab.store(:local, "pond", save.write(start))
+  tab.click("Next slate")
+  is_same_slate = next.slate == start.slate
+
+  // A question that has closed stays closed, even if its slate comes back.
+  for game in [next, start] {
+    tab.store(:local, "pond", save.write(game))
+    wait(1s)
+    expect tab.count(css("dialog")) == if is_same_slate { 1 } else { 0 }
+    expect saved_pond(tab) == game
+  }
+
+  if not is_same_slate { tab.click("Next slate") }
+  tab.click("Split it")
+  expect saved_pond(tab) == start.next()
+}
