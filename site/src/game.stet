@@ -194,17 +194,19 @@ task ask_to_leave {
   @slate_in_question = none
 }
 
-// Another tab may have left this slate already, and then its new pond is kept.
+// Another tab may have left this slate without this one hearing, and then its new pond is kept.
 fn leave_slate(leaving: Int) {
   change((edit it) => {
     if it.slate == leaving { it = it.next() }
   })
 }
 
-// Ids and trays start over with each slate, whichever tab splits it.
+// Ids and trays start over with each slate, whichever tab splits it, and a question about the last
+// one closes.
 task clear_the_table {
   restart on @current.slate
 
+  @slate_in_question = none
   @specimen_id = none
   @celebrated = none
   @chosen_tray = opening_tray

@@ -167,15 +167,13 @@ test "a question that's open follows a win in another tab, and that winner comes
   expect tab.count(css("dialog")) == 0
 }
 
-test "if two tabs both split a won slate, the winner comes once and stays" {
+test "if two tabs both ask to split a won slate, the winner comes once and stays" {
   won = won_by(violet, Pond(1))
   (one, other) = (open_pond(won), open_tab("/"))
   for tab in [one, other] { tab.click("Next slate") }
-  for tab in [one, other] {
-    tab.click("Split it")
-    wait(1s)
-  }
-
+  one.click("Split it")
+  wait(1s)
+  expect other.count(css("dialog")) == 0
   expect saved_pond(one) == won.next() and other.is_visible("Examine Old Violet")
 }
 

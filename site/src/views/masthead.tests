@@ -1,6 +1,7 @@
 import test_tabs { css, open_tab, role, wait }
 import ../helpers { open_paired, open_pond, path_of, raise, saved_pond }
-import ../rules/pond { Pond }
+import ../rules/pond { Pond, violet, won_by }
+import ../rules/save
 import ../rules/trays { Tray }
 import ../rules/wing { grow }
 import ./paths
@@ -59,15 +60,17 @@ test "a later slate leads to the next, and its own fossil is shown" {
   expect path_of(tab, ".fossil .cells") == paths.of_cells(grow(Pond(56).fossil).mesh.cells)
 }
 
+// A frozen tab doesn't hear of the split, so its question is still open.
 test "a question left open doesn't clear a slate that another tab has begun" {
-  (one, other) = (open_tab("/"), open_tab("/"))
-  one.click("Next slate")
-  other.click("Next slate")
-  other.click("Split it")
-  other.click("Iris as mother")
-  wait(1s)
-  one.click("Split it")
-  expect one.is_visible("Slate 2") and one.texts(css(".pair")) == ["Iris × choose a father"]
+  left = each(Pond(1), won_by(violet, Pond(1)))
+  tab = open_pond(left)
+  tab.click("Next slate")
+  var begun = left.next()
+  begun.toggle_parent(0)
+  tab.store(:local, "pond", save.write(begun), is_heard: false)
+  tab.click("Split it")
+  expect tab.is_visible("Slate 2") and tab.texts(css(".pair")) == ["Iris × choose a father"]
+  expect saved_pond(tab) == begun
 }
 
 test "the standing starts at the closest wing in the pond" {
