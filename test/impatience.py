@@ -8,22 +8,20 @@ import time
 
 from chromium import FIRST_RELEASE, open_tab
 
-# Notes when each press that raised a brood was made, and when each fade that finished did so.
+# Notes when each press that raised a brood was made, and when the first brood's fade ends.
 WATCH = """{
   const seasons = () => JSON.parse(localStorage.pond).seasons.length
   let before = seasons()
   window.raised = []
-  window.appeared = []
+  window.appeared = null
   addEventListener("click", press => {
     if (seasons() > before) raised.push(press.timeStamp)
     before = seasons()
   })
-  addEventListener("animationstart", event => {
-    if (!event.target.matches("#card-32 .mount svg")) return
-    event.target.getAnimations()[0]?.ready.then(fade => {
-      appeared.push(fade.startTime + fade.effect.getComputedTiming().endTime)
-    })
-  })
+  addEventListener("click", () => requestAnimationFrame(async () => {
+    const fade = await document.querySelector("#card-32 .mount svg").getAnimations()[0].ready
+    appeared = fade.startTime + fade.effect.getComputedTiming().endTime
+  }), {once: true})
 }"""
 
 with open_tab() as tab:
@@ -52,5 +50,5 @@ with open_tab() as tab:
             raised, appeared = tab.run("[raised, appeared]")
             story = f"by {device}, slowed {slowdown} times"
             assert appeared, f"{story}: the brood flew off before it was drawn"
-            early = appeared[0] - raised[1]
+            early = appeared - raised[1]
             assert early <= 0, f"{story}: a press that was {early:.0f} ms early sent the brood off"

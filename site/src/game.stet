@@ -1,4 +1,5 @@
 // The page's state. The pond is saved in the browser, and is the same in every tab.
+import browser
 import storage
 import widgets/dialog
 import widgets/toasts
@@ -134,9 +135,14 @@ pub fn try_water(setting: Setting?) { @trial = setting }
 // This is as long as a brood takes to fade in.
 const emerging_time = 900ms
 
-// The browser starts a fade once it has painted the cards, which can be two frames after it's
-// asked.
-const frames_before_fade = 3
+// Waits until what has just been drawn has begun to fade in, and gives that frame's time.
+fn fade_start() -> F64 {
+  _ = await Window.next_frame()
+
+  // This only fails if the fade is canceled, and then there's nothing to wait for.
+  for fade in document.get_animations() { _ = await fade.ready() catch _ { continue } }
+  await Window.next_frame()
+}
 
 // When the latest brood has finished appearing, by the frames' clock. It's none until it's drawn.
 var emerged_at: F64? = 0.0
@@ -155,9 +161,8 @@ pub action breed(pressed_at: F64) {
   open_tray(:brood)
   examine(closest(@current.brood).id)
   @emerged_at = none
-  for _ in 1..frames_before_fade { _ = await Window.next_frame() }
-  fade_start = await Window.next_frame()
-  @emerged_at = fade_start + F64(emerging_time.ms())
+  start = await fade_start()
+  @emerged_at = start + F64(emerging_time.ms())
   await sleep(emerging_time)
   if @current.is_revived() and not was_revived { @celebrated = @current.drawer.closest() }
 }
