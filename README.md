@@ -15,10 +15,11 @@ which the winner comes along. The game is saved in your browser.
 It's a page of HTML and SVG, written in Stet. Stet's pages are experimental, and this one has been
 tried only in Chromium.
 
-    stet run --watch    # serves the page
-    stet test           # runs the tests, some of which need Chromium
-    stet prove          # proves the claims
-    stet release        # writes the site to site/dist
+    stet run --watch       # serves the page
+    stet test              # runs the tests, some of which need Chromium
+    stet test --scripts    # also runs the scripts in test/, which need Python 3 too
+    stet prove             # proves the claims
+    stet release           # writes the site to site/dist
 
 ## The rules that it keeps
 
@@ -88,6 +89,12 @@ When a save is refused, the page says so, and allows no move until you choose to
 `pond.unread.2` and so on. That's **only tested**. A tab that already has a saved game open plays on
 with that one, and sets the refused save aside at its next move.
 
+### A move that can't be saved is announced
+
+After each brood or other move that can't be saved, the page says so, even if an earlier notice was
+dismissed. There's one such notice at most, it goes once a save has worked, and play goes on. That's
+**only tested**, with the storage full.
+
 ### Old saves keep loading
 
 A game saved by any earlier version loads, with the same dragonflies, wings and scores. A change to
@@ -142,8 +149,8 @@ It's **proved** that:
 
 The winner's name and notes are **only tested**, as is that the whole name fits its card at four
 widths from 320 to 1,280 pixels. So is that the question names the one who'll come, even if another
-tab breeds a better while it's open. If another tab splits the slate first, "Split it" does nothing,
-whoever the question names (see REVIEWS.md).
+tab breeds a better while it's open, and that the question closes by itself, splitting nothing, once
+another tab has left that slate.
 
 ### Nobody is lost to one click
 
@@ -161,6 +168,17 @@ It's **proved** that, until you move to the next slate:
 
 Which tray has each card is **only tested**, and so is their order: a new card goes just before the
 starting pond's, and the rest keep their order.
+
+A press of "Raise a brood" that's made before this tab's last brood has finished fading in does
+nothing, then or later, however slow the device. That's **only tested**: by finger, mouse and keyboard
+in a Chromium that's slowed up to ten times, and by a double tap at up to sixteen.
+
+### Scrolling never changes the game
+
+While a finger is on a slider, its label and the forecast follow it, but the water is only set when
+the finger lifts. It's left as it was if that touch scrolled the page, stopped it gliding or was
+interrupted. The mouse and the keys set it at once. That's **only tested**, with emulated touch, as is
+that a swipe from a card or a button changes nothing.
 
 ### The game can be won
 
@@ -218,6 +236,17 @@ forecast is next to the water, in type of at least 11 pixels, and a card stays i
 is tapped. No card moves when its figure appears. All that is **only tested**, and the type's size
 just by the height of its lines.
 
+### Wings can be compared in a high-contrast theme
+
+With forced colours, dark or light, the light table and the cards' wings keep their own backgrounds.
+The fossil's mesh is blue and the living wing's rust, as their marks in the key are. A card's dot is
+full for a trait that matches, half full for one that's near, and otherwise empty. Text and buttons
+follow the theme.
+
+It's **only tested**, on pictures of Chromium's two themes, that both meshes, the dots and the pins
+stand out by 3:1, that the key matches, and that nothing else on the main screen fades away. How full
+each dot is was checked by eye.
+
 ## Choices where the brief was silent
 
 - There are eight genes, each with three forms. Two copies add up, and nothing mutates.
@@ -245,6 +274,8 @@ just by the height of its lines.
 - Starting again after a refused save goes to slate 1, whichever slate that save was on.
 - An edited save can have any slate number, lower figures in its logbook or, with a forged checksum,
   any score. Cheating doesn't matter in a game for one.
+- If another tab saves while this one has moves that it couldn't save, the stored game is the other
+  tab's. This one plays on unsaved, and says so, until it's reloaded.
 - A browser that's killed may lose its last minute of play.
 - An earlier version of the page doesn't know who's leaving, and loses them if it saves the game. It
   keeps a winner, but under the name of the one whose place it took.
@@ -257,6 +288,8 @@ just by the height of its lines.
   `save` writes and reads it. `forecast` has a pair's odds, `advice` the reasons, and `descent` the
   proof about what's out of reach.
 - `site/src/game.stet` has the state, and `site/src/views/` draws it.
+- `test/` has scripts that drive the built page in Chromium, for a slow processor, a gliding page and
+  forced colours, which Stet's page tests don't have.
 - A save holds each wing's genes, water, seed and score, and not its cells. So a change to how wings
   grow or are judged has to leave saved wings growing and scoring as they did. The test of
   `site/src/golden/first_release.json` fails if a change moves any score in that game.
