@@ -140,7 +140,10 @@ fn fade_start() -> F64 {
   _ = await Window.next_frame()
 
   // This only fails if the fade is canceled, and then there's nothing to wait for.
-  for fade in document.get_animations() { _ = await fade.ready() catch _ { continue } }
+  for fade in document.get_animations() {
+    _ = await fade.ready() catch _ { continue }
+  }
+
   await Window.next_frame()
 }
 
